@@ -1,0 +1,21 @@
+// Logging in and out.
+import server/http { Anyone, NoLimit, Request, Response, SignedIn }
+import server/members
+import server/verbs { Verbs }
+import ./state { database }
+
+pub fn add_routes(edit router: http.Router<Text>) {
+  router.with(members.slow, group => group.write("POST /login", log_in))
+  router.write("POST /logout", log_out)
+}
+
+// server/members limits the rate of logins itself.
+fn log_in(_: Anyone<NoLimit>, request: Request) -> Response {
+  members.log_in(request, members.login_in(request, "email"), database, (_, member) => {
+    member.to_response()
+  })
+}
+
+fn log_out(caller: SignedIn<Text>, request: Request) -> Response {
+  members.log_out(request, caller, database)
+}

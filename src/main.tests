@@ -1,0 +1,19 @@
+// Tests of the whole server, which find each route by themselves.
+import server/access_test { Customer }
+import server/request_search
+import server/scenarios
+import ./desk { log_in, queue, with_server }
+
+with scenarios
+
+fn set_up_team(name: Str) -> Customer {
+  admin = log_in("admin")
+  _ = queue(admin, name)
+  Customer { people: [admin] }
+}
+
+// This sends thousands of generated requests, and fails if one breaks a rule in state.stet, causes
+// a panic or gets a 500.
+test "no sequence of requests breaks a rule" (seed: request_search.Seed) {
+  request_search.run(with_server, seed, set_up_team)
+}
