@@ -1,11 +1,16 @@
 // The routes by which operators queue commands and follow them.
+import error
 import json { Json }
 import server/http { Created, Reply, Request, Response, SignedIn }
 import server/verbs { Verbs }
 import ./command { Arguments, Command, Name }
 import ./state { database }
 
-pub fn add_routes(edit router: http.Router<Text>) { router.write("POST /commands", queue) }
+pub fn add_routes(edit router: http.Router<Text>) {
+  router.write("POST /commands", create)
+  router.read("GET /commands", list)
+  router.read("GET /commands/:id", show)
+}
 
 data CommandView is Json {
   id: Text,
@@ -23,7 +28,7 @@ fn view(id: Str, command: Command) -> CommandView {
 
 data NewCommand is Json { name: Name, arguments: Arguments = [] }
 
-fn queue(caller: SignedIn<Text>, request: Request, new: NewCommand) -> Response {
+fn create(caller: SignedIn<Text>, request: Request, new: NewCommand) -> Response {
   database.write(request, caller, (state, tx) => {
     member = tx.members.get(tx.user_id) else panic("the store has checked the caller's session")
     command = Command {
@@ -37,4 +42,24 @@ fn queue(caller: SignedIn<Text>, request: Request, new: NewCommand) -> Response 
     state.commands.insert(id, command)
     Created(view(id, command)).respond()
   })
+}
+
+type PageSize = Int where 1 <= it <= 200
+data Paging is http.Query { from: Text = "", limit: PageSize = 50 }
+
+data CommandPage { commands: List<CommandView>, next: Text? }
+CommandPage is Json { writes_null = true }
+
+// The team shares one spacecraft, so every operator sees every command. The newest is first.
+fn list(_: SignedIn<Text>, request: Request, paging: Paging) -> CommandPage {
+  database.read(request, state => {
+    page = state.commands.all()
+      .reversed()
+      .page(paging.from, paging.limit, (id, command) => view(id, command))
+    CommandPage { commands: page.items, next: page.next }
+  })
+}
+
+fn show(_: SignedIn<Text>, request: Request, id: Str) -> CommandView {
+  database.read(request, state => view(id, error.found(state.commands.get(id))))
 }

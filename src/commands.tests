@@ -1,5 +1,5 @@
-import server/scenarios { anonymous }
-import ./desk { log_in, with_server }
+import server/scenarios { anonymous, power_loss, start }
+import ./desk { log_in, queue, with_server }
 
 with scenarios
 
@@ -20,5 +20,32 @@ test "a stranger's command and a malformed one are refused" {
     for body in [`{}`, `{"name":""}`, `{"name":"A","arguments":[1]}`, `{"name":"A","args":[]}`] {
       expect admin.post("/commands", body).status() == 400
     }
+  })
+}
+
+test "commands are listed newest first, a page at a time" {
+  with_server(() => {
+    admin = log_in("admin")
+    for name in ["A", "B", "C"] { _ = queue(admin, name) }
+
+    first = admin.get("/commands?limit=2")
+    expect first.text_at("commands.0.name") == "C" and first.text_at("commands.1.name") == "B"
+    last = admin.get("/commands?limit=2&from={first.text_at("next")}")
+    expect last.int_at("commands.size") == 1 and last.text_at("commands.0.name") == "A"
+    expect last.json_at("next") == "null"
+    expect admin.get("/commands/unknown").status() == 404
+  })
+}
+
+test "a command is queued once for each idempotency key, and survives a power failure" {
+  with_server(() => {
+    admin = log_in("admin")
+    ids = [0, 1].map(_ => queue(admin.with_header("idempotency-key", "k"), "PING"))
+    expect ids[0] == ids[1]
+
+    power_loss()
+    start([])
+    expect admin.get("/commands").int_at("commands.size") == 1
+    expect admin.get("/commands/{ids[0]}").text_at("name") == "PING"
   })
 }
