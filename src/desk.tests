@@ -1,10 +1,18 @@
 // Helpers for the scenes, which run the real server on a simulated network, disk and clock.
 import json
-import server/scenarios { Reply, TestClient, anonymous, as_user }
+import server/scenarios {
+  Reply, TestClient, anonymous, as_user, becomes_true, checkpoint, last_as_reply,
+  mail_relay_address,
+}
 import ./main
 
 pub fn with_server(scene: fn()) {
-  settings = ["ADMIN_EMAIL=admin@example.edu", "ADMIN_PASSWORD=admin's password"]
+  settings = [
+    "ADMIN_EMAIL=admin@example.edu",
+    "ADMIN_PASSWORD=admin's password",
+    "MAIL_FROM=desk@example.edu",
+    "SMTP={mail_relay_address("smtp")}",
+  ]
   scenarios.run(main.main, settings: settings, scene)
 }
 
@@ -14,6 +22,35 @@ pub fn try_log_in(name: Str) -> Reply {
 }
 
 pub fn log_in(name: Str) -> TestClient { as_user(name).with_login(try_log_in(name)) }
+
+fn with_email(name: Str) -> Text { json.object().put("email", "{name}@example.edu").finish() }
+
+pub fn approve(admin: TestClient, name: Str) {
+  expect admin.post("/operators", with_email(name)).status() == 204
+}
+
+pub fn ask_for_code(name: Str) {
+  expect anonymous().post("/enrol/code", with_email(name)).status() == 202
+}
+
+// Asks for a code, and reads it from the mail.
+pub fn mailed_code(name: Str) -> Text {
+  (since, inbox) = (checkpoint(), "MAIL {name.lower_ascii()}@example.edu")
+  ask_for_code(name)
+  expect becomes_true(20s, () => not since.outgoing_calls(inbox).is_empty())
+  body = last_as_reply(since.outgoing_calls(inbox)).body
+  body.words().last() else panic("the mail is empty")
+}
+
+pub fn try_enrol(name: Str, code: Str) -> Reply {
+  body = json.object().put("email", "{name}@example.edu").put("password", "{name}'s password")
+  anonymous().post("/enrol", body.put("code", code).finish())
+}
+
+pub fn new_operator(admin: TestClient, name: Str) -> TestClient {
+  approve(admin, name)
+  as_user(name).with_login(try_enrol(name, mailed_code(name)))
+}
 
 // Queues a command that has no arguments, and returns its id.
 pub fn queue(operator: TestClient, name: Str) -> Text {

@@ -1,20 +1,22 @@
 // The command uplink desk: its settings and its routes. NOTES.md lists what must always hold.
 import cores
 import settings
+import smtp
 import system
 import server/auth
 import server/config
 import server/http
+import server/mail
 import server/members
 import server/saved_state
 import ./accounts
 import ./commands
-import ./state { database }
-
-const admin_role = 1
+import ./operators
+import ./state { admin_role, database }
 
 fn add_routes(edit router: http.Router<Text>) {
   accounts.add_routes(edit router)
+  operators.add_routes(edit router)
   commands.add_routes(edit router)
   router.health("/healthz", () => true)
 }
@@ -23,10 +25,17 @@ fn sign_in(request: http.SignInRequest) -> auth.SignIn<Text> {
   members.identify_caller(request, database.members())
 }
 
+fn mail_relay() -> mail.Relay {
+  relay = mail.relay("SMTP")
+  if settings.has("SMTP_LOGIN") { relay.with_login_from_env("SMTP_LOGIN") } else { relay }
+}
+
 fn main() {
   system.private_file_modes()  // so that this machine's other users can't read what it saves
   host = settings.host("HOST") else "127.0.0.1"
   port = settings.port("PORT") else 8080
+  sender = settings.parsed("MAIL_FROM", smtp.Address.parse, "an email address")
+    else fail settings.invalid("MAIL_FROM", "has to be the address that codes are mailed from")
   http_config = http.Config { max_body: 262_144, staff_role: admin_role, logged_params: ["id"] }
 
   // Check the settings first, since opening the data may upgrade it, and that can't be undone.
@@ -35,15 +44,11 @@ fn main() {
   with saved_state.Store = database.open(options) {
     members.add_admin_from_env("ADMIN_EMAIL", "ADMIN_PASSWORD", database, role: admin_role)
     cores.each(config.core_count(port), _ => {
-      http.serve(
-        host,
-        port,
-        http_config,
-        sign_in,
-        http.coded_errors,
-        add_routes,
-        store: database.upkeep(),
-      )
+      relay = mail_relay()
+      http.serve(host, port, http_config, sign_in, http.coded_errors, router => {
+        add_routes(edit router)
+        router.background(() => accounts.mail_codes(relay, sender))
+      }, store: database.upkeep())
     })
   }
 }

@@ -2,14 +2,21 @@
 import server/access_test { Customer }
 import server/request_search
 import server/scenarios
-import ./desk { log_in, queue, with_server }
+import ./desk { log_in, new_operator, queue, with_server }
 
 with scenarios
 
 fn set_up_team(name: Str) -> Customer {
   admin = log_in("admin")
-  _ = queue(admin, name)
-  Customer { people: [admin] }
+  operator = new_operator(admin, name)
+  _ = queue(operator, name)
+  Customer { people: [operator], staff: [admin], staff_only: ["/operators/*"] }
+}
+
+// The team shares all of its data, so this tests the roles, and that a stranger gets nothing.
+test "each route refuses those who may not use it" {
+  set_time_limit(5m)
+  access_test.run(with_server, set_up_team, [:shared("/*")])
 }
 
 // This sends thousands of generated requests, and fails if one breaks a rule in state.stet, causes

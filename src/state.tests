@@ -25,7 +25,12 @@ test "a command is never removed or altered" {
   expect broken_rule(state => state.commands.put("a", Command { ..ping, arguments: ["x"] })) == rule
 }
 
-test "a command names the operator who queued it" {
+test "a command names the approved operator who queued it" {
   expect broken_rule(state => state.commands.insert("b", ping))
-    == "a command names the operator who queued it"
+    == "a command names the approved operator who queued it"
+}
+
+test "only an admin changes who is approved" {
+  expect broken_rule(state => state.approved.put("bo@example.edu", Moment.epoch()))
+    == "only an admin changes who is approved"
 }

@@ -9,7 +9,8 @@ ADMIN = {"email": "admin@example.edu", "password": "a long password"}
 
 
 def start():
-    env = dict(os.environ, ADMIN_EMAIL=ADMIN["email"], ADMIN_PASSWORD=ADMIN["password"])
+    env = dict(os.environ, ADMIN_EMAIL=ADMIN["email"], ADMIN_PASSWORD=ADMIN["password"],
+               MAIL_FROM="desk@example.edu", SMTP="log")
     with open("server.log", "a") as log:
         server = subprocess.Popen([os.environ["PROGRAM"]], env=env, stdout=subprocess.PIPE, stderr=log)
     assert server.stdout.readline().startswith(b"ready"), open("server.log").read()

@@ -1,0 +1,55 @@
+import server/scenarios { anonymous, as_user, checkpoint, consistently, wait }
+import ./desk {
+  approve, log_in, mailed_code, new_operator, ask_for_code, try_enrol, try_log_in, with_server,
+}
+
+with scenarios
+
+test "an approved operator enrols with the mailed code, and queues a command" {
+  with_server(() => {
+    admin = log_in("admin")
+    approve(admin, "Ann")
+    expect admin.get("/operators").json_at("operators.0.is_enrolled") == "false"
+
+    since = checkpoint()
+    code = mailed_code("ANN")
+    ann = as_user("ann").with_login(try_enrol("aNN", code))
+    expect ann.post("/commands", `{"name":"PING"}`).text_at("operator") == "ann@example.edu"
+    expect admin.get("/operators").json_at("operators.0.is_enrolled") == "true"
+    expect since.places_reached(code) == [:mail("ann@example.edu")]
+  })
+}
+
+test "an address that isn't approved is mailed nothing" {
+  with_server(() => {
+    since = checkpoint()
+    ask_for_code("eve")
+    _ = new_operator(log_in("admin"), "ann")
+    expect consistently(20s, () => since.outgoing_calls("MAIL").size == 1)
+    expect anonymous().post("/enrol/code", `{"email":"eve"}`).status() == 400
+  })
+}
+
+test "a code works only for its own address, once, and for an hour" {
+  with_server(() => {
+    admin = log_in("admin")
+    for name in ["ann", "bo"] { approve(admin, name) }
+    (anns, bos) = (mailed_code("ann"), mailed_code("bo"))
+
+    expect try_enrol("bo", anns).status() == 403 and try_enrol("bo", "").status() == 403
+    expect try_enrol("ann", anns).status() == 201
+    expect try_enrol("ann", anns).status() == 403
+
+    wait(61m)
+    expect try_enrol("bo", bos).status() == 403 and try_log_in("bo").status() == 401
+  })
+}
+
+test "an operator logs out and in again" {
+  with_server(() => {
+    ann = new_operator(log_in("admin"), "ann")
+    expect ann.post("/logout", "").status() == 204
+    expect ann.get("/commands").status() == 401
+    expect log_in("ann").get("/commands").status() == 200
+  })
+}

@@ -1,0 +1,41 @@
+// The admin's routes for approving operators. An approved address can then enrol (accounts.stet).
+import json { Json }
+import smtp
+import server/account
+import server/http { Request, Response, Staff }
+import server/verbs { Verbs }
+import ./state { database }
+
+pub fn add_routes(edit router: http.Router<Text>) {
+  router.write("POST /operators", approve)
+  router.read("GET /operators", list)
+}
+
+type Email = Text
+  where account.is_email(it) and smtp.Address.parse_international(it) is not none,
+    "must be an email address"
+
+data Approval is Json { email: Email }
+
+// Approving an address again changes nothing.
+fn approve(caller: Staff<Text>, request: Request, approval: Approval) -> Response {
+  database.write(request, caller, (state, tx) => {
+    email = approval.email.lower_ascii()
+    if not state.approved.has(email) { state.approved.insert(email, tx.now) }
+    http.empty(204)
+  })
+}
+
+data OperatorView is Json { email: Text, approved_at: Moment, is_enrolled: Bool }
+data Operators is Json { operators: List<OperatorView> }
+
+fn list(_: Staff<Text>, request: Request) -> Operators {
+  accounts = database.members()
+  database.read(request, state => {
+    operators = state.approved.all().to_list().map(((email, approved_at)) => {
+      OperatorView { email, approved_at, is_enrolled: accounts.by_name(email) is not none }
+    })
+
+    Operators { operators }
+  })
+}
