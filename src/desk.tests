@@ -56,3 +56,10 @@ pub fn new_operator(admin: TestClient, name: Str) -> TestClient {
 pub fn queue(operator: TestClient, name: Str) -> Text {
   operator.post("/commands", json.object().put("name", name).finish()).text_at("id")
 }
+
+pub fn new_key(admin: TestClient, label: Str) -> Reply {
+  admin.post(
+    "/keys",
+    json.object().put("label", label).put("password", "admin's password").finish(),
+  )
+}

@@ -10,6 +10,7 @@ import server/mail
 import server/members
 import server/saved_state
 import ./accounts
+import ./antenna_keys
 import ./commands
 import ./operators
 import ./state { admin_role, database }
@@ -18,6 +19,7 @@ fn add_routes(edit router: http.Router<Text>) {
   accounts.add_routes(edit router)
   operators.add_routes(edit router)
   commands.add_routes(edit router)
+  antenna_keys.add_routes(edit router)
   router.health("/healthz", () => true)
 }
 
