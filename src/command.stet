@@ -4,7 +4,15 @@ pub type Name = Text where 1 <= it.size <= 100
 pub type Argument = Text where it.size <= 1_024
 pub type Arguments = List<Argument> where it.size <= 32
 
-pub type Status = queued
+// A command gets its counter when it's first sent.
+pub type Status = queued | sent(counter: u16)
+
+pub fn Status.counter(self) -> u16? {
+  match self {
+    :queued => none
+    :sent(counter) => counter
+  }
+}
 
 // `operator` is the address of whoever queued it.
 pub data Command {
@@ -14,3 +22,6 @@ pub data Command {
   queued_at: Moment,
   status: Status = :queued,
 }
+
+// The record of one time that a command's frame was handed to the antenna.
+pub data Send { command_id: Text, operator: Text, counter: u16, is_resend: Bool, sent_at: Moment }

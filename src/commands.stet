@@ -3,7 +3,7 @@ import error
 import json { Json }
 import server/http { Created, Reply, Request, Response, SignedIn }
 import server/verbs { Verbs }
-import ./command { Arguments, Command, Name }
+import ./command { Arguments, Command, Name, Status }
 import ./state { database }
 
 pub fn add_routes(edit router: http.Router<Text>) {
@@ -12,18 +12,34 @@ pub fn add_routes(edit router: http.Router<Text>) {
   router.read("GET /commands/:id", show)
 }
 
-data CommandView is Json {
+data CommandView {
   id: Text,
   name: Text,
   arguments: Arguments,
   operator: Text,
   queued_at: Moment,
-  state: Text,
+  state: Literal,
+  counter: u16?,
+}
+
+CommandView is Json { writes_null = true }
+
+table state_name(status: Status) -> Literal {
+  :queued  => "queued"
+  :sent(_) => "sent"
 }
 
 fn view(id: Str, command: Command) -> CommandView {
   Command { name, arguments, operator, queued_at, status } = command
-  CommandView { id, name, arguments, operator, queued_at, state: status.name }
+  CommandView {
+    id,
+    name,
+    arguments,
+    operator,
+    queued_at,
+    state: state_name(status),
+    counter: status.counter(),
+  }
 }
 
 data NewCommand is Json { name: Name, arguments: Arguments = [] }

@@ -63,3 +63,26 @@ pub fn new_key(admin: TestClient, label: Str) -> Reply {
     json.object().put("label", label).put("password", "admin's password").finish(),
   )
 }
+
+pub fn key_client(key: Reply) -> TestClient {
+  as_user("antenna").with_header("authorization", "Bearer {key.text_at("key")}")
+}
+
+// The antenna's control machine.
+pub data Antenna { client: TestClient, last_batch: Int = 0 }
+
+pub fn Antenna.new(admin: TestClient) -> Antenna {
+  Antenna { client: key_client(new_key(admin, "mast")) }
+}
+
+pub fn Antenna.fetch(edit self) -> Reply {
+  reply = @client.post("/antenna/fetch", json.object().put("last_batch", @last_batch).finish())
+  if reply.end is :status(200) { @last_batch = reply.int_at("batch") }
+  reply
+}
+
+pub fn counters_in(batch: Reply) -> List<Int> {
+  List.filled_by(batch.int_at("frames.size"), i => batch.int_at("frames.{i}.counter"))
+}
+
+pub fn Antenna.counters(edit self) -> List<Int> { counters_in(@fetch()) }

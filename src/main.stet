@@ -10,6 +10,7 @@ import server/mail
 import server/members
 import server/saved_state
 import ./accounts
+import ./antenna
 import ./antenna_keys
 import ./commands
 import ./operators
@@ -20,6 +21,7 @@ fn add_routes(edit router: http.Router<Text>) {
   operators.add_routes(edit router)
   commands.add_routes(edit router)
   antenna_keys.add_routes(edit router)
+  antenna.add_routes(edit router)
   router.health("/healthz", () => true)
 }
 

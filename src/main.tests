@@ -2,7 +2,7 @@
 import server/access_test { Customer }
 import server/request_search
 import server/scenarios
-import ./desk { log_in, new_key, new_operator, queue, with_server }
+import ./desk { Antenna, log_in, new_operator, queue, with_server }
 
 with scenarios
 
@@ -10,8 +10,18 @@ fn set_up_team(name: Str) -> Customer {
   admin = log_in("admin")
   operator = new_operator(admin, name)
   _ = queue(operator, name)
-  _ = new_key(admin, name)
-  Customer { people: [operator], staff: [admin], staff_only: ["/operators/*", "/keys/*"] }
+  var antenna = Antenna(admin)
+  _ = antenna.fetch()
+  Customer {
+    people: [operator, antenna.client],
+    staff: [admin],
+    staff_only: ["/operators/*", "/keys/*"],
+    refused: [
+      (operator, "/antenna/*"),
+      (admin, "/antenna/*"),
+      (antenna.client, "/* except /antenna/* /enrol/* /login /healthz"),
+    ],
+  }
 }
 
 // The team shares all of its data, so this tests the roles, and that a stranger gets nothing.

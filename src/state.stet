@@ -1,16 +1,33 @@
 // The stored data, and the rules that every change to it has to pass.
 import server/saved_state { Tx }
 import server/store
-import ./command { Command }
+import ./command { Command, Send, Status }
+import ./window { Serial, Window }
 
 pub const admin_role = 1
+
+pub data CommandIndexes { waiting: store.Index<Bool> }
+
+pub CommandIndexes is store.Indexes<Text, Command> {
+  fn add_keys(edit self, _id: Text, command: Command) {
+    if command.status is :queued { @waiting.add(true) }
+  }
+}
 
 pub type State {
   // When each address was approved. The addresses are in lower case.
   pub approved: store.Table<Text, Moment> = store.Table(),
 
   // The ids come from `tx.new_id()`, so commands are in the order that they were queued.
-  pub commands: store.Table<Text, Command> = store.Table(),
+  pub commands: store.Table<Text, Command, store.InMemory, CommandIndexes> = store.Table(),
+
+  // Every send and resend in the order that they went out, which is by batch and then by serial.
+  pub readonly sends: store.Table<(Int, Serial), Send> = store.Table(),
+
+  pub readonly window: Window = Window(),
+
+  // A batch is the frames of one fetch. They're numbered from 1, leaving out the empty ones.
+  pub readonly last_batch: Int = 0,
 }
 
 pub State is store.Tables
@@ -19,13 +36,51 @@ pub const database = saved_state.Database<State>.new()
 
 pub fn State.is_approved(self, email: Str) -> Bool { @approved.has(email.lower_ascii()) }
 
+pub fn State.command_of(self, id: Str) -> Command {
+  @commands.get(id) else panic("a command that has a frame is never removed")
+}
+
+fn State.set_status(edit self, id: Str, status: Status) {
+  if not @commands.update(id, command => { command.status = status }) {
+    panic("a command is never removed")
+  }
+}
+
+// Records the next batch as sent, and returns it. `batch_seen` is the last that reached the
+// antenna.
+pub fn State.send_frames(edit self, batch_seen: Int, now: Moment) -> List<Send> {
+  first_new = @window.next_serial
+  waiting = @commands.all_with_key(it => it.waiting, true).limit(@window.room()).keys()
+  frames = @window.offer(waiting, now, missed_last_offer: batch_seen != @last_batch)
+  if not frames.is_empty() { @last_batch += 1 }
+
+  var batch = List<Send>()
+  for frame in frames {
+    (command_id, counter) = (frame.command_id, frame.counter())
+    is_resend = frame.serial < first_new
+    if not is_resend { @set_status(command_id, :sent(counter)) }
+
+    operator = @command_of(command_id).operator
+    send = Send { command_id, operator, counter, is_resend, sent_at: now }
+    @sends.insert((@last_batch, frame.serial), send)
+    batch.push(send)
+  }
+
+  batch
+}
+
+table may_follow(earlier: Status, later: Status) -> Bool {
+  :queued | :sent(_) => true
+  _       | _        => earlier == later
+}
+
 pub State is saved_state.Stored {
   keeps_members = true
   keeps_jobs = true
 
   fn rules(before: State, after: State, edit tx: Tx) {
     // A new table won't compile until it's listed here.
-    State { approved, commands } = after
+    State { approved, commands, sends, window: _, last_batch: _ } = after
 
     is_admin = tx.role >= admin_role
     by_admin = approved.all_changes(before.approved, (_, _, _) => is_admin)
@@ -48,5 +103,22 @@ pub State is saved_state.Stored {
     )
 
     tx.guard_rule("a command names the approved operator who queued it", is_own)
+
+    moves_forward = commands.all_changes(before.commands, (_, was, now) => {
+      later = now else return true
+      may_follow(was?.status else :queued, later.status)
+    })
+
+    tx.guard_rule("a command's state only moves forward, and its counter stays", moves_forward)
+
+    is_true_record = sends.all_changes(before.sends, (_, was, now) => {
+      was is none
+        and now is some(send)
+        and commands.get(send.command_id) is some(command)
+        and command.status == :sent(send.counter)
+        and command.operator == send.operator
+    })
+
+    tx.guard_rule("a send is of an unacknowledged command, and its record stays", is_true_record)
   }
 }

@@ -8,9 +8,12 @@ const ping = Command {
   queued_at: Moment.epoch(),
 }
 
-// Returns the rule that this edit breaks, starting from a State in which command "a" is queued.
+// Returns the rule that this edit breaks, starting from a State in which command "a" is queued,
+// and "sent" has gone out once, with counter 0.
 fn broken_rule(make_edit: fn(edit State)) -> Text? {
   var before = State {}
+  before.commands.insert("sent", ping)
+  _ = before.send_frames(0, Moment.epoch())
   before.commands.insert("a", ping)
   var after = copy before, tx = saved_state.fake_tx("stranger", Moment.epoch())
   make_edit(edit after)
@@ -33,4 +36,33 @@ test "a command names the approved operator who queued it" {
 test "only an admin changes who is approved" {
   expect broken_rule(state => state.approved.put("bo@example.edu", Moment.epoch()))
     == "only an admin changes who is approved"
+}
+
+test "a command's state only moves forward, and its counter stays" {
+  status = each(Status.queued, :sent(1))
+  expect broken_rule(state => state.set_status("sent", status))
+    == "a command's state only moves forward, and its counter stays"
+}
+
+test "a send is of an unacknowledged command, and its record stays" {
+  rule = "a send is of an unacknowledged command, and its record stays"
+  send = Send {
+    command_id: "sent",
+    operator: ping.operator,
+    counter: 0,
+    is_resend: true,
+    sent_at: Moment.epoch(),
+  }
+
+  expect broken_rule(state => state.sends.insert((2, 0), send)) is none
+  expect broken_rule(state => state.sends.put((1, 0), send)) == rule
+  expect broken_rule(state => state.sends.remove((1, 0))) == rule
+
+  for wrong in [
+    Send { ..send, command_id: "a" },
+    Send { ..send, counter: 1 },
+    Send { ..send, operator: "bo@example.edu" },
+  ] {
+    expect broken_rule(state => state.sends.insert((2, 0), wrong)) == rule
+  }
 }

@@ -1,0 +1,55 @@
+// The routes that the antenna's control machine calls during a pass.
+import json { Json }
+import logging
+import server/http { SignedIn }
+import server/rules
+import server/verbs { Verbs }
+import ./command { Arguments, Command, Send }
+import ./state { database }
+
+// These take only a key from antenna_keys.stet, and no other route takes one.
+pub fn add_routes(edit router: http.Router<Text>) {
+  router.with(http.Options { caller_kinds: ["team_key"] }, group => {
+    group.write("POST /antenna/fetch", fetch)
+  })
+}
+
+// `last_batch` is the `batch` of the last reply that the machine transmitted, or 0 if it doesn't
+// know. It's how the desk learns that a reply was lost.
+data Fetch is Json { last_batch: Int }
+
+data FrameView is Json {
+  counter: u16,
+  command_id: Text,
+  name: Text,
+  arguments: Arguments,
+  operator: Text,
+  is_resend: Bool,
+}
+
+data Batch is Json { batch: Int, frames: List<FrameView> }
+
+// This uses `change` and not `write`, which would answer a repeated idempotency key with the first
+// reply. Its frames would then go out unrecorded, and even if they had since been acknowledged.
+fn fetch(caller: SignedIn<Text>, wanted: Fetch) -> Batch {
+  reply = database.change(rules.caller(caller), (state, tx) => {
+    frames = state.send_frames(wanted.last_batch, tx.now).map(send => {
+      Send { counter, command_id, operator, is_resend, .. } = send
+      Command { name, arguments, .. } = state.command_of(command_id)
+      FrameView { counter, command_id, name, arguments, operator, is_resend }
+    })
+
+    Batch { batch: state.last_batch, frames }
+  })
+
+  for frame in reply.frames {
+    logging.log(
+      :info,
+      if frame.is_resend { "frame resent" } else { "frame sent" },
+      fields: [("operator", "{frame.operator}"), ("command", "{frame.command_id}")],
+      numbers: [("counter", Int(frame.counter)), ("batch", reply.batch)],
+    )
+  }
+
+  reply
+}

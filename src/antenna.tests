@@ -1,0 +1,72 @@
+import server/scenarios { checkpoint, power_loss, start, wait }
+import ./desk { Antenna, log_in, new_key, new_operator, queue, with_server }
+
+with scenarios
+
+test "commands go out in the order that they were queued, as far as the window allows" {
+  with_server(() => {
+    admin = log_in("admin")
+    var antenna = Antenna(admin)
+    expect antenna.counters() == []
+
+    id = admin.post("/commands", `{"name":"SET_MODE","arguments":["safe"]}`).text_at("id")
+    rest = List.filled_by(9, i => queue(admin, "PING_{i}"))
+    batch = antenna.fetch()
+    expect batch.int_at("frames.size") == 8
+    expect batch.text_at("frames.0.name") == "SET_MODE"
+    expect batch.json_at("frames.0.arguments") == `["safe"]`
+    for i in 1..8 {
+      expect batch.int_at("frames.{i}.counter") == i
+      expect batch.text_at("frames.{i}.command_id") == rest[i - 1]
+    }
+
+    expect antenna.counters() == []
+    shown = admin.get("/commands/{id}")
+    expect shown.text_at("state") == "sent" and shown.int_at("counter") == 0
+    expect admin.get("/commands/{rest[7]}").text_at("state") == "queued"
+  })
+}
+
+test "overdue frames are resent after a power failure, and each send is logged" {
+  with_server(() => {
+    admin = log_in("admin")
+    var antenna = Antenna(admin)
+    id = queue(new_operator(admin, "ann"), "PING")
+    since = checkpoint()
+    expect antenna.counters() == [0]
+    fields = "operator=\"ann@example.edu\" command=\"{id}\" counter=0"
+    expect since.was_logged("frame sent {fields}") and not since.was_logged("frame resent")
+
+    power_loss()
+    start([])
+    _ = queue(admin, "PING")
+    wait(30s)
+    expect antenna.counters() == [0, 1]
+    expect since.was_logged("frame resent {fields}")
+  })
+}
+
+test "after a lost reply, its frames go out again ahead of the new ones" {
+  with_server(() => {
+    admin = log_in("admin")
+    var antenna = Antenna(admin)
+    _ = queue(admin, "FIRST")
+    expect antenna.client.post("/antenna/fetch", `{"last_batch":0}`).int_at("frames.size") == 1
+    _ = queue(admin, "SECOND")
+    expect antenna.counters() == [0, 1] and antenna.counters() == []
+  })
+}
+
+test "only a live key fetches frames, and it can do nothing else" {
+  with_server(() => {
+    admin = log_in("admin")
+    key = new_key(admin, "mast")
+    machine = desk.key_client(key)
+    expect admin.post("/antenna/fetch", `{"last_batch":0}`).status() == 401
+    expect machine.post("/commands", `{"name":"PING"}`).status() == 401
+    expect machine.post("/antenna/fetch", `{"last_batch":0}`).status() == 200
+
+    _ = admin.delete("/keys/{key.text_at("id")}")
+    expect machine.post("/antenna/fetch", `{"last_batch":0}`).status() == 401
+  })
+}
