@@ -1,7 +1,7 @@
 // The routes that the antenna's control machine calls during a pass.
 import json { Json }
 import logging
-import server/http { SignedIn }
+import server/http { Request, Response, SignedIn }
 import server/rules
 import server/verbs { Verbs }
 import ./command { Arguments, Command, Send }
@@ -11,6 +11,7 @@ import ./state { database }
 pub fn add_routes(edit router: http.Router<Text>) {
   router.with(http.Options { caller_kinds: ["team_key"] }, group => {
     group.write("POST /antenna/fetch", fetch)
+    group.write("POST /antenna/acknowledge", acknowledge)
   })
 }
 
@@ -52,4 +53,24 @@ fn fetch(caller: SignedIn<Text>, wanted: Fetch) -> Batch {
   }
 
   reply
+}
+
+data Acknowledgements is Json { counters: List<u16> }
+data Outcome is Json { applied: List<u16> = [], ignored: List<u16> = [] }
+
+// Late and repeated acknowledgements are normal on a radio link, so they aren't errors.
+fn acknowledge(caller: SignedIn<Text>, request: Request, received: Acknowledgements) -> Response {
+  database.write(request, caller, (state, tx) => {
+    tx.allow_when_full()
+    var outcome = Outcome {}
+    for counter in received.counters {
+      if state.acknowledge(counter, tx.now) {
+        outcome.applied.push(counter)
+      } else {
+        outcome.ignored.push(counter)
+      }
+    }
+
+    http.json_of(200, outcome)
+  })
 }

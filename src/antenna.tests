@@ -1,5 +1,5 @@
 import server/scenarios { checkpoint, power_loss, start, wait }
-import ./desk { Antenna, log_in, new_key, new_operator, queue, with_server }
+import ./desk { Antenna, counters_in, log_in, new_key, new_operator, queue, with_server }
 
 with scenarios
 
@@ -68,5 +68,42 @@ test "only a live key fetches frames, and it can do nothing else" {
 
     _ = admin.delete("/keys/{key.text_at("id")}")
     expect machine.post("/antenna/fetch", `{"last_batch":0}`).status() == 401
+  })
+}
+
+test "an acknowledgement applies once, and only to its own frame inside the window" {
+  with_server(() => {
+    admin = log_in("admin")
+    var antenna = Antenna(admin)
+    ids = List.filled_by(10, _ => queue(admin, "PING"))
+    expect antenna.acknowledge([0]).body == `{"applied":[],"ignored":[0]}`
+    expect antenna.counters().size == 8
+
+    expect antenna.acknowledge([1, 1, 8, 65_535]).body == `{"applied":[1],"ignored":[1,8,65535]}`
+    expect admin.get("/commands/{ids[0]}").text_at("state") == "sent"
+    expect admin.get("/commands/{ids[1]}").text_at("state") == "acknowledged"
+    expect antenna.counters() == []
+
+    // 65536 isn't another way to write 0.
+    expect antenna.acknowledge([each(-1, 65_536)]).status() == 400
+    expect antenna.acknowledge([0]).json_at("applied") == "[0]"
+    expect antenna.counters() == [8, 9]
+  })
+}
+
+test "an acknowledged frame isn't sent again, even to a fetch that repeats its idempotency key" {
+  with_server(() => {
+    admin = log_in("admin")
+    var antenna = Antenna(admin)
+    repeater = antenna.client.with_header("idempotency-key", "k")
+    for _ in 0..3 { _ = queue(admin, "PING") }
+    expect counters_in(repeater.post("/antenna/fetch", `{"last_batch":0}`)) == [0, 1, 2]
+    expect antenna.acknowledge([1]).status() == 200
+    expect counters_in(repeater.post("/antenna/fetch", `{"last_batch":0}`)) == [0, 2]
+
+    power_loss()
+    start([])
+    wait(1m)
+    expect antenna.counters() == [0, 2]
   })
 }

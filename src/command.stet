@@ -5,12 +5,12 @@ pub type Argument = Text where it.size <= 1_024
 pub type Arguments = List<Argument> where it.size <= 32
 
 // A command gets its counter when it's first sent.
-pub type Status = queued | sent(counter: u16)
+pub type Status = queued | sent(counter: u16) | acknowledged(counter: u16, at: Moment)
 
 pub fn Status.counter(self) -> u16? {
   match self {
     :queued => none
-    :sent(counter) => counter
+    :sent(counter) | :acknowledged(counter, _) => counter
   }
 }
 

@@ -20,13 +20,15 @@ data CommandView {
   queued_at: Moment,
   state: Literal,
   counter: u16?,
+  acknowledged_at: Moment?,
 }
 
 CommandView is Json { writes_null = true }
 
 table state_name(status: Status) -> Literal {
-  :queued  => "queued"
-  :sent(_) => "sent"
+  :queued             => "queued"
+  :sent(_)            => "sent"
+  :acknowledged(_, _) => "acknowledged"
 }
 
 fn view(id: Str, command: Command) -> CommandView {
@@ -39,6 +41,7 @@ fn view(id: Str, command: Command) -> CommandView {
     queued_at,
     state: state_name(status),
     counter: status.counter(),
+    acknowledged_at: if status is :acknowledged(_, at) { at } else { none },
   }
 }
 

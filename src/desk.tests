@@ -86,3 +86,7 @@ pub fn counters_in(batch: Reply) -> List<Int> {
 }
 
 pub fn Antenna.counters(edit self) -> List<Int> { counters_in(@fetch()) }
+
+pub fn Antenna.acknowledge(self, counters: [Int]) -> Reply {
+  @client.post("/antenna/acknowledge", "\{\"counters\":{json.encode(copy counters)}}")
+}

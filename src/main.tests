@@ -9,9 +9,10 @@ with scenarios
 fn set_up_team(name: Str) -> Customer {
   admin = log_in("admin")
   operator = new_operator(admin, name)
-  _ = queue(operator, name)
+  for _ in 0..3 { _ = queue(operator, name) }
   var antenna = Antenna(admin)
   _ = antenna.fetch()
+  _ = antenna.acknowledge([0])
   Customer {
     people: [operator, antenna.client],
     staff: [admin],

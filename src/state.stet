@@ -69,9 +69,19 @@ pub fn State.send_frames(edit self, batch_seen: Int, now: Moment) -> List<Send> 
   batch
 }
 
-table may_follow(earlier: Status, later: Status) -> Bool {
-  :queued | :sent(_) => true
-  _       | _        => earlier == later
+// Returns false, and changes nothing, if `counter` is outside the window or a repeat.
+pub fn State.acknowledge(edit self, counter: u16, now: Moment) -> Bool {
+  frame = @window.acknowledge(counter) else return false
+  @set_status(frame.command_id, :acknowledged(counter, now))
+  true
+}
+
+fn may_follow(earlier: Status, later: Status) -> Bool {
+  earlier == later or match later {
+    :queued => false
+    :sent(_) => earlier is :queued
+    :acknowledged(counter, _) => earlier == :sent(counter)
+  }
 }
 
 pub State is saved_state.Stored {
