@@ -3,13 +3,14 @@ import error
 import json { Json }
 import server/http { Created, Reply, Request, Response, SignedIn }
 import server/verbs { Verbs }
-import ./command { Arguments, Command, Name, Status }
+import ./command { Arguments, Command, Name, Send, Status }
 import ./state { database }
 
 pub fn add_routes(edit router: http.Router<Text>) {
   router.write("POST /commands", create)
   router.read("GET /commands", list)
   router.read("GET /commands/:id", show)
+  router.read("GET /commands/:id/sends", list_sends)
 }
 
 data CommandView {
@@ -81,4 +82,23 @@ fn list(_: SignedIn<Text>, request: Request, paging: Paging) -> CommandPage {
 
 fn show(_: SignedIn<Text>, request: Request, id: Str) -> CommandView {
   database.read(request, state => view(id, error.found(state.commands.get(id))))
+}
+
+data SendView is Json { batch: Int, counter: u16, operator: Text, is_resend: Bool, sent_at: Moment }
+
+data SendPage { sends: List<SendView>, next: Text? }
+SendPage is Json { writes_null = true }
+
+// Lists a command's send and its resends, oldest first.
+fn list_sends(_: SignedIn<Text>, request: Request, id: Str, paging: Paging) -> SendPage {
+  database.read(request, state => {
+    _ = error.found(state.commands.get(id))
+    sends = state.sends.all_with_key(it => it.command, id)
+    page = sends.page(paging.from, paging.limit, ((batch, _), send) => {
+      Send { counter, operator, is_resend, sent_at, .. } = send
+      SendView { batch, counter, operator, is_resend, sent_at }
+    })
+
+    SendPage { sends: page.items, next: page.next }
+  })
 }

@@ -1,5 +1,5 @@
-import server/scenarios { anonymous, power_loss, start }
-import ./desk { log_in, queue, with_server }
+import server/scenarios { anonymous, power_loss, start, wait }
+import ./desk { Antenna, log_in, new_operator, queue, with_server }
 
 with scenarios
 
@@ -47,5 +47,31 @@ test "a command is queued once for each idempotency key, and survives a power fa
     start([])
     expect admin.get("/commands").int_at("commands.size") == 1
     expect admin.get("/commands/{ids[0]}").text_at("name") == "PING"
+  })
+}
+
+test "a command's send and resends are on record, with who queued it" {
+  with_server(() => {
+    admin = log_in("admin")
+    var antenna = Antenna(admin)
+    _ = queue(admin, "OTHER")
+    id = queue(new_operator(admin, "ann"), "PING")
+    expect admin.get("/commands/{id}/sends").int_at("sends.size") == 0
+    for _ in 0..3 {
+      expect antenna.counters() == [0, 1]
+      wait(30s)
+    }
+
+    power_loss()
+    start([])
+    record = admin.get("/commands/{id}/sends")
+    expect record.int_at("sends.size") == 3
+    for i in 0..3 {
+      expect record.int_at("sends.{i}.batch") == i + 1 and record.int_at("sends.{i}.counter") == 1
+      expect record.text_at("sends.{i}.operator") == "ann@example.edu"
+      expect record.json_at("sends.{i}.is_resend") == "{i > 0}"
+    }
+
+    expect admin.get("/commands/unknown/sends").status() == 404
   })
 }

@@ -14,6 +14,12 @@ pub CommandIndexes is store.Indexes<Text, Command> {
   }
 }
 
+pub data SendIndexes { command: store.Index<Text> }
+
+pub SendIndexes is store.Indexes<(Int, Serial), Send> {
+  fn add_keys(edit self, _key: (Int, Serial), send: Send) { @command.add(send.command_id) }
+}
+
 pub type State {
   // When each address was approved. The addresses are in lower case.
   pub approved: store.Table<Text, Moment> = store.Table(),
@@ -22,7 +28,7 @@ pub type State {
   pub commands: store.Table<Text, Command, store.InMemory, CommandIndexes> = store.Table(),
 
   // Every send and resend in the order that they went out, which is by batch and then by serial.
-  pub readonly sends: store.Table<(Int, Serial), Send> = store.Table(),
+  pub readonly sends: store.Table<(Int, Serial), Send, store.InMemory, SendIndexes> = store.Table(),
 
   pub readonly window: Window = Window(),
 
