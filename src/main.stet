@@ -13,6 +13,7 @@ import ./accounts
 import ./antenna
 import ./antenna_keys
 import ./commands
+import ./link
 import ./operators
 import ./state { admin_role, database }
 
@@ -20,6 +21,7 @@ fn add_routes(edit router: http.Router<Text>) {
   accounts.add_routes(edit router)
   operators.add_routes(edit router)
   commands.add_routes(edit router)
+  link.add_routes(edit router)
   antenna_keys.add_routes(edit router)
   antenna.add_routes(edit router)
   router.health("/healthz", () => true)

@@ -30,7 +30,7 @@ pub type State {
   // Every send and resend in the order that they went out, which is by batch and then by serial.
   pub readonly sends: store.Table<(Int, Serial), Send, store.InMemory, SendIndexes> = store.Table(),
 
-  pub readonly window: Window = Window(),
+  pub window: Window = Window(),
 
   // A batch is the frames of one fetch. They're numbered from 1, leaving out the empty ones.
   pub readonly last_batch: Int = 0,
@@ -126,6 +126,9 @@ pub State is saved_state.Stored {
     })
 
     tx.guard_rule("a command's state only moves forward, and its counter stays", moves_forward)
+
+    keeps_counting = before.last_batch == 0 or after.window.next_serial >= before.window.next_serial
+    tx.guard_rule("once a frame has been sent, the counters never go back", keeps_counting)
 
     is_true_record = sends.all_changes(before.sends, (_, was, now) => {
       was is none

@@ -66,3 +66,8 @@ test "a send is of an unacknowledged command, and its record stays" {
     expect broken_rule(state => state.sends.insert((2, 0), wrong)) == rule
   }
 }
+
+test "once a frame has been sent, the counters never go back" {
+  expect broken_rule(state => { state.window = Window() })
+    == "once a frame has been sent, the counters never go back"
+}

@@ -12,16 +12,18 @@ pub type WindowSize = Int where 1 <= it <= 256
 
 pub data Frame { serial: Serial, command_id: Text, sent_at: Moment }
 
+pub fn counter_of(serial: Serial) -> u16 { u16(serial % 65_536) }
+
 pub fn Frame.counter(self) -> u16 {
   claim result == @serial % 65_536
 
-  u16(@serial % 65_536)
+  counter_of(@serial)
 }
 
 pub type Window {
-  pub readonly size: WindowSize = 8,
-  pub readonly resend_after: Duration = 30s,
-  pub readonly next_serial: Serial = 0,
+  pub readonly size: WindowSize,
+  pub readonly resend_after: Duration,
+  pub readonly next_serial: Serial,
   pub readonly pending: List<Frame> = [],  // sent and not yet acknowledged, oldest first
 }
   // No more than the window's size of frames are ever unacknowledged.
@@ -52,7 +54,13 @@ spec fn Window.is_pending(self, frame: Frame) -> Bool {
 
 pub Window is store.Row
 
-pub fn Window.new() -> Window { Window {} }
+pub fn Window.new(
+  first_counter: u16 = 0,
+  size: WindowSize = 8,
+  resend_after: Duration = 30s,
+) -> Window {
+  Window { size, resend_after, next_serial: first_counter }
+}
 
 // How many serials the window covers. That includes frames which were acknowledged out of turn,
 // since the window can't slide past an older one.
@@ -63,6 +71,17 @@ fn Window.span(self) -> Int {
 
 // How many new frames fit.
 pub fn Window.room(self) -> Int { @size - @span() }
+
+// Returns false, and changes nothing, if a pending frame would be left outside the window.
+pub fn Window.configure(edit self, size: WindowSize, resend_after: Duration) -> Bool {
+  claim result == every frame in @pending { frame.serial >= @next_serial - size }
+  claim self == if result { Window { ..old self, size, resend_after } } else { old self }
+
+  if size < @span() { return false }
+  @size = size
+  @resend_after = resend_after
+  true
+}
 
 // If the clock has been set back to before a send, there's no telling how long the frame has
 // waited, and resending it early does less harm than stalling for the rest of the pass.

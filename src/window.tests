@@ -6,7 +6,7 @@ fn Window.counters(edit self, waiting: Size, seconds: Int, missed: Bool = false)
 }
 
 test "the window fills, and slides only when its oldest frame is acknowledged" {
-  var window = Window { size: 3 }
+  var window = Window(size: 3)
   expect window.counters(9, 0) == [0, 1, 2]
   expect window.acknowledge(1) is not none
   expect window.counters(9, 1) == []
@@ -15,7 +15,7 @@ test "the window fills, and slides only when its oldest frame is acknowledged" {
 }
 
 test "when the oldest frame is overdue, all unacknowledged ones are resent before any new one" {
-  var window = Window {}
+  var window = Window()
   expect window.counters(2, 0) == [0, 1] and window.counters(1, 20) == [2]
   _ = window.acknowledge(1)
   expect window.counters(0, 29) == []
@@ -24,19 +24,19 @@ test "when the oldest frame is overdue, all unacknowledged ones are resent befor
 }
 
 test "new frames don't overtake an offer that the antenna missed" {
-  var window = Window {}
+  var window = Window()
   expect window.counters(2, 0) == [0, 1]
   expect window.counters(1, 1, missed: true) == [0, 1, 2]
 }
 
 test "a clock that's set back doesn't stall the resends" {
-  var window = Window {}
+  var window = Window()
   expect window.counters(1, 3_600) == [0]
   expect window.counters(0, 0) == [0] and window.counters(0, 1) == []
 }
 
 test "counters wrap, and only those inside the window are acknowledged" {
-  var window = Window { size: 4, next_serial: 65_534 }
+  var window = Window(65_534, size: 4)
   expect window.counters(9, 0) == [65_534, 65_535, 0, 1]
   expect window.acknowledge(65_533) is none and window.acknowledge(2) is none
   expect window.acknowledge(0)?.serial == 65_536 and window.acknowledge(0) is none
@@ -44,7 +44,7 @@ test "counters wrap, and only those inside the window are acknowledged" {
 }
 
 test "frames go twice round the counters, and the last one's late acknowledgement never applies" {
-  var window = Window { size: 1 }
+  var window = Window(size: 1)
   for serial in 0..140_000 {
     counter = u16(serial % 65_536)
     expect window.counters(1, 0) == [counter]

@@ -1,0 +1,59 @@
+// The routes for the link's settings, and for seeing what's in the window.
+import error
+import json { Json }
+import server/http { Request, Response, SignedIn, Staff }
+import server/verbs { Verbs }
+import ./state { database }
+import ./window { Window, WindowSize }
+
+pub fn add_routes(edit router: http.Router<Text>) {
+  router.read("GET /link", show)
+  router.write("PATCH /link", configure)
+}
+
+data LinkView is Json {
+  window_size: Int,
+  resend_after_seconds: Int,
+  next_counter: u16,
+  unacknowledged: List<u16>,
+}
+
+fn view(current: Window) -> LinkView {
+  LinkView {
+    window_size: current.size,
+    resend_after_seconds: current.resend_after.seconds(),
+    next_counter: window.counter_of(current.next_serial),
+    unacknowledged: current.pending.map(frame => frame.counter()),
+  }
+}
+
+fn show(_: SignedIn<Text>) -> LinkView { view(database.state().window) }
+
+type ResendSeconds = Int where 1 <= it <= 86_400
+
+// A field that's left out keeps its value.
+data Changes is Json {
+  window_size: WindowSize?,
+  resend_after_seconds: ResendSeconds?,
+  first_counter: u16?,
+}
+
+fn configure(caller: Staff<Text>, request: Request, changes: Changes) -> Response {
+  database.write(request, caller, (state, _) => {
+    if changes.first_counter is some(counter) {
+      if state.last_batch > 0 {
+        fail error.conflict("Frames have already been sent.", code: "already_started")
+      }
+
+      state.window = Window(counter, state.window.size, state.window.resend_after)
+    }
+
+    size = changes.window_size else state.window.size
+    seconds = changes.resend_after_seconds else state.window.resend_after.seconds()
+    if not state.window.configure(size, Duration.from_seconds(seconds)) {
+      fail error.conflict("The unacknowledged frames wouldn't fit.", code: "window_in_use")
+    }
+
+    http.json_of(200, view(state.window))
+  })
+}
