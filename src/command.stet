@@ -4,12 +4,12 @@ pub type Name = Text where 1 <= it.size <= 100
 pub type Argument = Text where it.size <= 1_024
 pub type Arguments = List<Argument> where it.size <= 32
 
-// A command gets its counter when it's first sent.
-pub type Status = queued | sent(counter: u16) | acknowledged(counter: u16, at: Moment)
+// A command gets its counter when it's first sent, so canceling one leaves no gap in the counters.
+pub type Status = queued | canceled | sent(counter: u16) | acknowledged(counter: u16, at: Moment)
 
 pub fn Status.counter(self) -> u16? {
   match self {
-    :queued => none
+    :queued | :canceled => none
     :sent(counter) | :acknowledged(counter, _) => counter
   }
 }

@@ -2,15 +2,17 @@
 import error
 import json { Json }
 import server/http { Created, Reply, Request, Response, SignedIn }
+import server/saved_state { Tx }
 import server/verbs { Verbs }
 import ./command { Arguments, Command, Name, Send, Status }
-import ./state { database }
+import ./state { admin_role, database }
 
 pub fn add_routes(edit router: http.Router<Text>) {
   router.write("POST /commands", create)
   router.read("GET /commands", list)
   router.read("GET /commands/:id", show)
   router.read("GET /commands/:id/sends", list_sends)
+  router.write("POST /commands/:id/cancel", cancel)
 }
 
 data CommandView {
@@ -28,6 +30,7 @@ CommandView is Json { writes_null = true }
 
 table state_name(status: Status) -> Literal {
   :queued             => "queued"
+  :canceled           => "canceled"
   :sent(_)            => "sent"
   :acknowledged(_, _) => "acknowledged"
 }
@@ -46,21 +49,40 @@ fn view(id: Str, command: Command) -> CommandView {
   }
 }
 
+fn caller_email(tx: Tx) -> Text {
+  tx.members.get(tx.user_id)?.name else panic("the store has checked the caller's session")
+}
+
 data NewCommand is Json { name: Name, arguments: Arguments = [] }
 
 fn create(caller: SignedIn<Text>, request: Request, new: NewCommand) -> Response {
   database.write(request, caller, (state, tx) => {
-    member = tx.members.get(tx.user_id) else panic("the store has checked the caller's session")
     command = Command {
       name: new.name,
       arguments: new.arguments,
-      operator: member.name,
+      operator: caller_email(tx),
       queued_at: tx.now,
     }
 
     id = tx.new_id()
     state.commands.insert(id, command)
     Created(view(id, command)).respond()
+  })
+}
+
+fn cancel(caller: SignedIn<Text>, request: Request, id: Str) -> Response {
+  database.write(request, caller, (state, tx) => {
+    operator = error.found(state.commands.get(id)).operator
+    if operator != caller_email(tx) and tx.role < admin_role {
+      fail error.forbidden("Another operator queued that command.", code: "not_yours")
+    }
+
+    if not state.cancel(id) {
+      fail error.conflict("It has already been sent.", code: "already_sent")
+    }
+
+    tx.allow_when_full()
+    http.json_of(200, view(id, state.command_of(id)))
   })
 }
 

@@ -1,3 +1,4 @@
+import tasks
 import server/scenarios { anonymous, power_loss, start, wait }
 import ./desk { Antenna, log_in, new_operator, queue, with_server }
 
@@ -73,5 +74,38 @@ test "a command's send and resends are on record, with who queued it" {
     }
 
     expect admin.get("/commands/unknown/sends").status() == 404
+  })
+}
+
+test "its operator or an admin cancels a command, which leaves no gap in the counters" {
+  with_server(() => {
+    admin = log_in("admin")
+    var antenna = Antenna(admin)
+    (ann, bo) = (new_operator(admin, "ann"), new_operator(admin, "bo"))
+    ids = List.filled_by(4, _ => queue(ann, "PING"))
+    expect bo.post("/commands/{ids[0]}/cancel", "").status() == 403
+    expect ann.post("/commands/{ids[1]}/cancel", "").text_at("state") == "canceled"
+    expect admin.post("/commands/{ids[2]}/cancel", "").text_at("state") == "canceled"
+
+    expect antenna.counters() == [0, 1]
+    expect ann.get("/commands/{ids[3]}").int_at("counter") == 1
+    expect ann.post("/commands/{ids[0]}/cancel", "").status() == 409
+  })
+}
+
+test "a command that's canceled during a fetch is either canceled or sent, never both" {
+  with_server(() => {
+    admin = log_in("admin")
+    machine = Antenna(admin).client
+    id = queue(admin, "PING")
+    (canceled, batch) = simulate(
+      only: [],
+      () => tasks.all(
+        () => admin.post("/commands/{id}/cancel", ""),
+        () => machine.post("/antenna/fetch", `{"last_batch":0}`),
+      ),
+    )
+
+    expect (canceled.status(), batch.int_at("frames.size")) is (200, 0) | (409, 1)
   })
 }

@@ -22,6 +22,7 @@ fn set_up_team(name: Str) -> Customer {
   var antenna = Antenna(admin)
   _ = antenna.fetch()
   _ = antenna.acknowledge([65_535])
+  _ = operator.post("/commands/{queue(operator, name)}/cancel", "")
   Customer {
     people: [operator, antenna.client],
     staff: [admin],

@@ -43,13 +43,20 @@ pub const database = saved_state.Database<State>.new()
 pub fn State.is_approved(self, email: Str) -> Bool { @approved.has(email.lower_ascii()) }
 
 pub fn State.command_of(self, id: Str) -> Command {
-  @commands.get(id) else panic("a command that has a frame is never removed")
+  @commands.get(id) else panic("a command is never removed")
 }
 
 fn State.set_status(edit self, id: Str, status: Status) {
   if not @commands.update(id, command => { command.status = status }) {
     panic("a command is never removed")
   }
+}
+
+// Returns false if the command has been sent, since the spacecraft may already have it.
+pub fn State.cancel(edit self, id: Str) -> Bool {
+  if @command_of(id).status is :sent(_) | :acknowledged(_, _) { return false }
+  @set_status(id, :canceled)
+  true
 }
 
 // Records the next batch as sent, and returns it. `batch_seen` is the last that reached the
@@ -85,7 +92,7 @@ pub fn State.acknowledge(edit self, counter: u16, now: Moment) -> Bool {
 fn may_follow(earlier: Status, later: Status) -> Bool {
   earlier == later or match later {
     :queued => false
-    :sent(_) => earlier is :queued
+    :canceled | :sent(_) => earlier is :queued
     :acknowledged(counter, _) => earlier == :sent(counter)
   }
 }

@@ -39,7 +39,7 @@ test "only an admin changes who is approved" {
 }
 
 test "a command's state only moves forward, and its counter stays" {
-  status = each(Status.queued, :sent(1), :acknowledged(1, Moment.epoch()))
+  status = each(Status.queued, :canceled, :sent(1), :acknowledged(1, Moment.epoch()))
   expect broken_rule(state => state.set_status("sent", status))
     == "a command's state only moves forward, and its counter stays"
 }
