@@ -109,3 +109,17 @@ test "a command that's canceled during a fetch is either canceled or sent, never
     expect (canceled.status(), batch.int_at("frames.size")) is (200, 0) | (409, 1)
   })
 }
+
+test "an operator has at most 1,000 commands waiting" {
+  set_time_limit(120s)
+  with_server(() => {
+    admin = log_in("admin")
+    for _ in 0..1_000 { _ = queue(admin, "PING") }
+    expect admin.post("/commands", `{"name":"PING"}`).status() == 409
+    expect new_operator(admin, "ann").post("/commands", `{"name":"PING"}`).status() == 201
+
+    var antenna = Antenna(admin)
+    _ = antenna.fetch()
+    expect admin.post("/commands", `{"name":"PING"}`).status() == 201
+  })
+}

@@ -23,11 +23,15 @@ fn set_up_team(name: Str) -> Customer {
   _ = antenna.fetch()
   _ = antenna.acknowledge([65_535])
   _ = operator.post("/commands/{queue(operator, name)}/cancel", "")
+  leaver = new_operator(admin, "ex-{name}")
+  _ = queue(leaver, name)
+  _ = admin.delete("/operators/ex-{name}@example.edu")
   Customer {
     people: [operator, antenna.client],
     staff: [admin],
     staff_only: ["/operators/*", "/keys/*", "PATCH /link"],
     refused: [
+      (leaver, "/* except /enrol/* /login /healthz"),
       (operator, "/antenna/*"),
       (admin, "/antenna/*"),
       (antenna.client, "/* except /antenna/* /enrol/* /login /healthz"),

@@ -1,14 +1,18 @@
 // The admin's routes for approving operators. An approved address can then enrol (accounts.stet).
+import error
 import json { Json }
 import smtp
 import server/account
+import server/email_codes
 import server/http { Request, Response, Staff }
+import server/members
 import server/verbs { Verbs }
 import ./state { database }
 
 pub fn add_routes(edit router: http.Router<Text>) {
   router.write("POST /operators", approve)
   router.read("GET /operators", list)
+  router.write("DELETE /operators/:email*", withdraw)
 }
 
 type Email = Text
@@ -22,6 +26,21 @@ fn approve(caller: Staff<Text>, request: Request, approval: Approval) -> Respons
   database.write(request, caller, (state, tx) => {
     email = approval.email.lower_ascii()
     if not state.approved.has(email) { state.approved.insert(email, tx.now) }
+    http.empty(204)
+  })
+}
+
+// This removes the operator's account too, so if they're approved again, they have to enrol again.
+fn withdraw(caller: Staff<Text>, request: Request, email: http.WithSlashes) -> Response {
+  database.write(request, caller, (state, tx) => {
+    address = email.text.lower_ascii()
+    _ = error.found(state.approved.get(address))
+    state.withdraw(address)
+    email_codes.end_all(edit tx, address, database)
+    if tx.members.by_name(address) is some(member) {
+      members.remove_account(edit tx, member.id, members.as_staff(caller), database)
+    }
+
     http.empty(204)
   })
 }

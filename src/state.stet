@@ -6,11 +6,15 @@ import ./window { Serial, Window }
 
 pub const admin_role = 1
 
-pub data CommandIndexes { waiting: store.Index<Bool> }
+// These find only the commands that are still queued: all of them, or one operator's.
+pub data CommandIndexes { waiting: store.Index<Bool>, waiting_for: store.Index<Text> }
 
 pub CommandIndexes is store.Indexes<Text, Command> {
   fn add_keys(edit self, _id: Text, command: Command) {
-    if command.status is :queued { @waiting.add(true) }
+    if command.status is :queued {
+      @waiting.add(true)
+      @waiting_for.add(command.operator)
+    }
   }
 }
 
@@ -57,6 +61,15 @@ pub fn State.cancel(edit self, id: Str) -> Bool {
   if @command_of(id).status is :sent(_) | :acknowledged(_, _) { return false }
   @set_status(id, :canceled)
   true
+}
+
+// Withdraws an address's approval, and cancels its commands that haven't been sent. Those that have
+// are still resent, since the spacecraft expects their counters.
+pub fn State.withdraw(edit self, email: Str) {
+  @approved.remove(email)
+  for id in @commands.all_with_key(it => it.waiting_for, email).keys() {
+    @set_status(id, :canceled)
+  }
 }
 
 // Records the next batch as sent, and returns it. `batch_seen` is the last that reached the
@@ -126,6 +139,19 @@ pub State is saved_state.Stored {
     )
 
     tx.guard_rule("a command names the approved operator who queued it", is_own)
+
+    // This also limits the size of the change that withdraws an operator.
+    is_within_quota = commands.all_new_values(
+      before.commands,
+      command => command.operator,
+      operator => commands.count_by(it => it.waiting_for, operator) <= 1_000,
+    )
+
+    tx.guard_rule(
+      "an operator has at most 1,000 commands waiting",
+      is_within_quota,
+      message: "You already have 1,000 commands waiting.",
+    )
 
     moves_forward = commands.all_changes(before.commands, (_, was, now) => {
       later = now else return true

@@ -1,0 +1,79 @@
+import tasks
+import server/scenarios { wait }
+import ./desk {
+  Antenna, log_in, mailed_code, new_operator, queue, try_enrol, try_log_in, with_server,
+}
+
+with scenarios
+
+test "a withdrawn operator is shut out, and only their unsent commands are canceled" {
+  with_server(() => {
+    admin = log_in("admin")
+    var antenna = Antenna(admin)
+    ann = new_operator(admin, "ann")
+    sent = queue(ann, "SENT")
+    expect antenna.counters() == [0]
+    (unsent, others) = (queue(ann, "UNSENT"), queue(admin, "OTHER"))
+
+    expect admin.delete("/operators/Ann@example.edu").status() == 204
+    expect admin.delete("/operators/ann@example.edu").status() == 404
+    expect ann.get("/commands").status() == 401 and try_log_in("ann").status() == 401
+    expect admin.get("/commands/{unsent}").text_at("state") == "canceled"
+
+    wait(30s)
+    batch = antenna.fetch()
+    expect batch.int_at("frames.size") == 2 and batch.text_at("frames.1.command_id") == others
+    expect batch.text_at("frames.0.command_id") == sent
+    expect batch.text_at("frames.0.operator") == "ann@example.edu"
+  })
+}
+
+test "after a withdrawal, enrolling takes a new approval and a new code" {
+  with_server(() => {
+    admin = log_in("admin")
+    _ = new_operator(admin, "ann")
+    old_code = mailed_code("ann")
+    expect try_enrol("ann", old_code).status() == 409
+    _ = admin.delete("/operators/ann@example.edu")
+
+    desk.approve(admin, "ann")
+    expect try_enrol("ann", old_code).status() == 403
+    expect try_enrol("ann", mailed_code("ann")).status() == 201
+  })
+}
+
+test "a command that's queued during its operator's withdrawal is never sent" {
+  with_server(() => {
+    admin = log_in("admin")
+    var antenna = Antenna(admin)
+    ann = new_operator(admin, "ann")
+    (queued, withdrawn) = simulate(
+      only: [],
+      () => tasks.all(
+        () => ann.post("/commands", `{"name":"PING"}`),
+        () => admin.delete("/operators/ann@example.edu"),
+      ),
+    )
+
+    expect queued.status() is 201 | 401 and withdrawn.status() == 204
+    expect antenna.counters() == []
+  })
+}
+
+test "someone who enrols during their withdrawal is left with no account" {
+  with_server(() => {
+    admin = log_in("admin")
+    desk.approve(admin, "ann")
+    code = mailed_code("ann")
+    (enrolled, withdrawn) = simulate(
+      only: [],
+      () => tasks.all(
+        () => try_enrol("ann", code),
+        () => admin.delete("/operators/ann@example.edu"),
+      ),
+    )
+
+    expect enrolled.status() is 201 | 403 and withdrawn.status() == 204
+    expect try_log_in("ann").status() == 401
+  })
+}
