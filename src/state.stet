@@ -44,6 +44,8 @@ pub State is store.Tables
 
 pub const database = saved_state.Database<State>.new()
 
+pub fn State.new() -> State { State {} }
+
 pub fn State.is_approved(self, email: Str) -> Bool { @approved.has(email.lower_ascii()) }
 
 pub fn State.command_of(self, id: Str) -> Command {

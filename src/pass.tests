@@ -1,0 +1,69 @@
+// Whole passes through the server, with faults and races.
+import tasks
+import server/scenarios { Reply, wait }
+import ./desk { Antenna, counters_in, log_in, queue, with_server }
+
+// A spacecraft that fails the test if a frame reaches it ahead of its turn or under another
+// counter.
+data Spacecraft { received: List<Text> = [] }
+
+fn Spacecraft.hear(edit self, batch: Reply) -> List<Int> {
+  if batch.end is not :status(200) { return [] }
+  for i, counter in counters_in(batch) {
+    name = batch.text_at("frames.{i}.name")
+    if counter == @received.size { @received.push(name) }
+    expect @received.get(counter) == name
+  }
+
+  counters_in(batch)
+}
+
+test "whatever fails, each command arrives in order, and isn't sent once acknowledged"
+    with scenarios {
+  set_time_limit(5m)
+  with_server(() => {
+    admin = log_in("admin")
+    _ = admin.patch("/link", `{"window_size":2}`)
+    var antenna = Antenna(admin), spacecraft = Spacecraft {}, acknowledged = List<Int>()
+    ids = ["A", "B", "C"].map(name => queue(admin, name))
+
+    simulate(
+      () => for _ in 0..2 {
+        heard = spacecraft.hear(antenna.fetch())
+        expect heard.all(counter => not acknowledged.has(counter))
+        oldest = heard.first_items(1)
+        if antenna.acknowledge(oldest).end is :status(200) { acknowledged.extend(oldest) }
+      }
+    )
+
+    for _ in 0..2 {
+      wait(30s)
+      heard = spacecraft.hear(antenna.fetch())
+      expect heard.all(counter => not acknowledged.has(counter))
+      expect antenna.acknowledge(heard).status() == 200
+      acknowledged.extend(heard)
+    }
+
+    expect spacecraft.received == ["A", "B", "C"]
+    for id in ids {
+      expect admin.get("/commands/{id}").text_at("state") == "acknowledged"
+      expect admin.get("/commands/{id}/sends").json_at("sends.0.is_resend") == "false"
+    }
+  })
+}
+
+test "fetches at the same time share one window, and each begins at its start" with scenarios {
+  with_server(() => {
+    admin = log_in("admin")
+    _ = admin.patch("/link", `{"window_size":2}`)
+    machine = Antenna(admin).client
+    ids = ["A", "B", "C"].map(name => queue(admin, name))
+    batches = simulate(only: [], () => {
+      tasks.map_index(3, _ => machine.post("/antenna/fetch", `{"last_batch":0}`))
+    })
+
+    expect batches.all(batch => counters_in(batch) == [0, 1])
+    expect admin.get("/commands/{ids[0]}/sends").int_at("sends.size") == 3
+    expect admin.get("/commands/{ids[2]}").text_at("state") == "queued"
+  })
+}
