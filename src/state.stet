@@ -37,7 +37,7 @@ pub type State {
   pub window: Window = Window(),
 
   // A batch is the frames of one fetch. They're numbered from 1, leaving out the empty ones.
-  pub readonly last_batch: Int = 0,
+  pub readonly last_batch: Size = 0,
 }
 
 pub State is store.Tables
@@ -77,6 +77,13 @@ pub fn State.withdraw(edit self, email: Str) {
 // Records the next batch as sent, and returns it. `batch_seen` is the last that reached the
 // antenna.
 pub fn State.send_frames(edit self, batch_seen: Int, now: Moment) -> List<Send> {
+  // Nothing goes out that isn't on record.
+  claim every send in result {
+    any serial: Serial {
+      @sends.row((@last_batch, serial)) == some(send) and serial % 65_536 == send.counter
+    }
+  }
+
   first_new = @window.next_serial
   waiting = @commands.all_with_key(it => it.waiting, true).limit(@window.room()).keys()
   frames = @window.offer(waiting, now, missed_last_offer: batch_seen != @last_batch)
@@ -129,7 +136,8 @@ pub State is saved_state.Stored {
       now is some(later) and later == Command { ..earlier, status: later.status }
     })
 
-    tx.guard_rule("a command is never removed or altered", is_intact)
+    kept_intact = tx.keeps_rule("a command is never removed or altered", is_intact)
+    proved require kept_intact
 
     author = tx.members.get(tx.user_id)
     is_own = commands.all_new_values(
@@ -163,7 +171,9 @@ pub State is saved_state.Stored {
     tx.guard_rule("a command's state only moves forward, and its counter stays", moves_forward)
 
     keeps_counting = before.last_batch == 0 or after.window.next_serial >= before.window.next_serial
-    tx.guard_rule("once a frame has been sent, the counters never go back", keeps_counting)
+    kept_counting =
+      tx.keeps_rule("once a frame has been sent, the counters never go back", keeps_counting)
+    proved require kept_counting
 
     is_true_record = sends.all_changes(before.sends, (_, was, now) => {
       was is none
