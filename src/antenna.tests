@@ -1,4 +1,4 @@
-import server/scenarios { checkpoint, power_loss, start, wait }
+import server/scenarios { checkpoint, kill, move_clock, power_loss, start, wait }
 import ./desk { Antenna, counters_in, log_in, new_key, new_operator, queue, with_server }
 
 with scenarios
@@ -105,5 +105,22 @@ test "an acknowledged frame isn't sent again, even to a fetch that repeats its i
     start([])
     wait(1m)
     expect antenna.counters() == [0, 2]
+  })
+}
+
+test "a clock that's set back neither reorders the queue nor stalls the resends" {
+  with_server(() => {
+    admin = log_in("admin")
+    var antenna = Antenna(admin)
+    _ = queue(admin, "A")
+    expect antenna.counters() == [0]
+    _ = queue(admin, "B")
+
+    kill()
+    move_clock(-1h)
+    start([])
+    _ = queue(admin, "C")
+    batch = antenna.fetch()
+    expect [0, 1, 2].map(i => batch.text_at("frames.{i}.name")) == ["A", "B", "C"]
   })
 }
