@@ -77,6 +77,8 @@ pub fn State.withdraw(edit self, email: Str) {
 // Records the next batch as sent, and returns it. `batch_seen` is the last that reached the
 // antenna.
 pub fn State.send_frames(edit self, batch_seen: Int, now: Moment) -> List<Send> {
+  claim @last_batch == old @last_batch + if result.is_empty() { 0 } else { 1 }
+
   // Nothing goes out that isn't on record.
   claim every send in result {
     any serial: Serial {
@@ -170,7 +172,8 @@ pub State is saved_state.Stored {
 
     tx.guard_rule("a command's state only moves forward, and its counter stays", moves_forward)
 
-    keeps_counting = before.last_batch == 0 or after.window.next_serial >= before.window.next_serial
+    keeps_counting = after.last_batch >= before.last_batch
+      and (before.last_batch == 0 or after.window.next_serial >= before.window.next_serial)
     kept_counting =
       tx.keeps_rule("once a frame has been sent, the counters never go back", keeps_counting)
     proved require kept_counting
