@@ -7,6 +7,8 @@
 - **Should the desk ever give up on a frame?** Here it never does, because the spacecraft would be
   left with a gap in its counters. A frame that's never acknowledged is offered on every pass, and
   holds up the queue once the window has filled behind it.
+- **Can the spacecraft's counter be reset?** Here the first counter can be set only before any frame
+  is sent, since reusing counters could let an old acknowledgement apply to a new command.
 - **Who approves an operator?** Here an admin approves an address, before its owner enrols.
 
 ## What must always hold
@@ -20,3 +22,28 @@
 6. Every send and resend is recorded, with its counter and who queued it.
 7. Only approved operators who confirmed their address queue commands, and only the antenna's key
    fetches frames or acknowledges them.
+
+## Other rules
+- The window begins at the oldest unacknowledged frame, so acknowledging a later one frees no room.
+- When one frame is overdue, all unacknowledged frames are resent, even those that aren't yet due.
+- A frame counts as sent once a fetch has been given it, even if that reply is lost.
+- The desk has no schedule of passes. Unacknowledged frames wait for the next fetch, however late.
+- If the clock is set back to before a frame's last send, the frame counts as overdue.
+- A fetch ignores the `idempotency-key` header, so it never replays frames that have since been
+  acknowledged.
+- An acknowledgement that's outside the window, or a repeat, is ignored. A counter that isn't from 0
+  to 65535 gets the whole request refused.
+- The window's size is from 1 to 256, and can't shrink past an unacknowledged frame. The time before
+  a resend is from a second to a day.
+- A command has a name of up to 100 bytes, and up to 32 text arguments of up to 1,024 bytes each.
+  The desk doesn't check that the spacecraft knows them.
+- An operator may have 1,000 commands waiting. Commands and their sends are kept for good.
+- Every operator sees every command.
+- Only approved addresses are mailed a code, though any address gets the same reply. A code lasts an
+  hour, and ends when its address enrols or is withdrawn. The case of ASCII letters in an address
+  doesn't matter.
+- Withdrawing an operator removes their account and cancels their unsent commands. Those already
+  sent are still resent. An admin can't be withdrawn.
+- There's no password reset. An operator who forgets theirs is withdrawn and approved again, and
+  enrols with a new code.
+- The antenna's keys work until they're revoked, and only on the antenna's routes.
