@@ -57,6 +57,20 @@ test "after a lost reply, its frames go out again ahead of the new ones" {
   })
 }
 
+// After the desk is restored from a backup, the machine remembers a batch that the desk doesn't.
+test "a fetch whose last batch is ahead of the desk's gets every unacknowledged frame" {
+  with_server(() => {
+    admin = log_in("admin")
+    var antenna = Antenna(admin)
+    _ = queue(admin, "FIRST")
+    expect antenna.counters() == [0] and antenna.last_batch == 1
+
+    _ = queue(admin, "SECOND")
+    antenna.last_batch = each(2, 40, Int.max_value())
+    expect antenna.counters() == [0, 1] and antenna.counters() == []
+  })
+}
+
 test "only a live key fetches frames, and it can do nothing else" {
   with_server(() => {
     admin = log_in("admin")
