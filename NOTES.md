@@ -9,6 +9,9 @@
   holds up the queue once the window has filled behind it.
 - **Can the spacecraft's counter be reset?** Here the first counter can be set only before any frame
   is sent, since reusing counters could let an old acknowledgement apply to a new command.
+- **What should happen after the desk is restored from a backup?** Here it carries on from the
+  backup, knowing nothing of what was sent or acknowledged since. So it can send such a frame again,
+  or give its counter to another command, and the counter can't be moved forward by hand.
 - **Who approves an operator?** Here an admin approves an address, before its owner enrols.
 
 ## What must always hold
@@ -27,6 +30,8 @@
 - The window begins at the oldest unacknowledged frame, so acknowledging a later one frees no room.
 - When one frame is overdue, all unacknowledged frames are resent, even those that aren't yet due.
 - A frame counts as sent once a fetch has been given it, even if that reply is lost.
+- A fetch whose `last_batch` isn't the desk's, whether lower or higher, gets every unacknowledged
+  frame. A new batch never gets the number that the fetch sent, so a number may be skipped.
 - The desk has no schedule of passes. Unacknowledged frames wait for the next fetch, however late.
 - If the clock is set back to before a frame's last send, the frame counts as overdue.
 - A fetch ignores the `idempotency-key` header, so it never replays frames that have since been

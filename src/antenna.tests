@@ -71,6 +71,18 @@ test "a fetch whose last batch is ahead of the desk's gets every unacknowledged 
   })
 }
 
+test "a lost reply is still noticed as the desk's batches catch up with the machine's" {
+  with_server(() => {
+    admin = log_in("admin")
+    machine = Antenna(admin).client
+    for lost in 0..5 {
+      _ = queue(admin, "PING")
+      batch = machine.post("/antenna/fetch", `{"last_batch":3}`)
+      expect counters_in(batch) == List.filled_by(lost + 1, counter => counter)
+    }
+  })
+}
+
 test "only a live key fetches frames, and it can do nothing else" {
   with_server(() => {
     admin = log_in("admin")

@@ -56,6 +56,7 @@ type Step =
   | cancel_oldest
   | fetch
   | lose_reply
+  | run_ahead(Few)  // The antenna remembers a later batch, as if the desk had been restored.
   | acknowledge(Near)
   | pause(Few)
   | resize(Few)
@@ -96,6 +97,10 @@ test "the desk agrees with the model, across the wrap" (
 
         if step is :fetch { batch_seen = desk.last_batch }
         was_reply_lost = step is :lose_reply and (was_reply_lost or not sends.is_empty())
+      }
+      :run_ahead(batches) => {
+        batch_seen = desk.last_batch + batches
+        was_reply_lost = true
       }
       :acknowledge(distance) => {
         counter = model.counter(model.window_start() + distance)

@@ -36,7 +36,7 @@ pub type State {
 
   pub window: Window = Window(),
 
-  // A batch is the frames of one fetch. They're numbered from 1, leaving out the empty ones.
+  // A batch is the frames of one fetch. Each that isn't empty gets a higher number, from 1.
   pub readonly last_batch: Size = 0,
 }
 
@@ -77,7 +77,11 @@ pub fn State.withdraw(edit self, email: Str) {
 // Records the next batch as sent, and returns it. `batch_seen` is the last that reached the
 // antenna.
 pub fn State.send_frames(edit self, batch_seen: Int, now: Moment) -> List<Send> {
-  claim @last_batch == old @last_batch + if result.is_empty() { 0 } else { 1 }
+  spec following = old @last_batch + if batch_seen == old @last_batch + 1 { 2 } else { 1 }
+  claim @last_batch == if result.is_empty() { old @last_batch } else { following }
+
+  // If this reply is lost, the same request can't be mistaken for one that has seen it.
+  claim result.is_empty() or @last_batch != batch_seen
 
   // Nothing goes out that isn't on record.
   claim every send in result {
@@ -89,7 +93,10 @@ pub fn State.send_frames(edit self, batch_seen: Int, now: Moment) -> List<Send> 
   first_new = @window.next_serial
   waiting = @commands.all_with_key(it => it.waiting, true).limit(@window.room()).keys()
   frames = @window.offer(waiting, now, missed_last_offer: batch_seen != @last_batch)
-  if not frames.is_empty() { @last_batch += 1 }
+  if not frames.is_empty() {
+    // After a restore from a backup, the antenna may already have the next number.
+    @last_batch += if batch_seen == @last_batch + 1 { 2 } else { 1 }
+  }
 
   var batch = List<Send>()
   for frame in frames {
