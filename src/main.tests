@@ -1,8 +1,8 @@
 // Tests of the whole server, which find each route by themselves.
 import server/access_test { Customer }
 import server/request_search
-import server/scenarios
-import ./desk { Antenna, log_in, new_operator, queue, with_server }
+import server/scenarios { set_disk_fault }
+import ./desk { Antenna, approve, log_in, mailed_code, new_operator, queue, try_enrol, with_server }
 
 with scenarios
 
@@ -14,14 +14,20 @@ fn with_wrapping_server(scene: fn()) {
   })
 }
 
-fn set_up_team(name: Str) -> Customer {
+// Before a pass, generated requests can still set the first counter.
+type Stage = before_pass | during_pass
+
+fn set_up_team(name: Str, stage: Stage) -> Customer {
   admin = log_in("admin")
   operator = new_operator(admin, name)
   for _ in 0..3 { _ = queue(operator, name) }
   _ = admin.patch("/link", `{"window_size":2}`)
   var antenna = Antenna(admin)
-  _ = antenna.fetch()
-  _ = antenna.acknowledge([65_535])
+  if stage is :during_pass {
+    _ = antenna.fetch()
+    _ = antenna.acknowledge([65_535])
+  }
+
   _ = operator.post("/commands/{queue(operator, name)}/cancel", "")
   leaver = new_operator(admin, "ex-{name}")
   _ = queue(leaver, name)
@@ -39,15 +45,37 @@ fn set_up_team(name: Str) -> Customer {
   }
 }
 
-// The team shares all of its data, so this tests the roles, and that a stranger gets nothing.
-test "each route refuses those who may not use it" {
+// The team shares all of its data, so these test the roles, and that a stranger gets nothing.
+test "before a pass, each route refuses those who may not use it" {
   set_time_limit(5m)
-  access_test.run(with_wrapping_server, set_up_team, [:shared("/*")])
+  access_test.run(with_wrapping_server, name => set_up_team(name, :before_pass), [:shared("/*")])
 }
 
-// This sends thousands of generated requests, and fails if one breaks a rule in state.stet, causes
+// This one notes that `first_counter` never worked, which is as it should be once a frame is sent.
+test "during a pass, each route refuses those who may not use it" {
+  set_time_limit(5m)
+  access_test.run(with_wrapping_server, name => set_up_team(name, :during_pass), [:shared("/*")])
+}
+
+// A search can't read mail, and a code ends once it's used. So a newcomer tries to enrol while the
+// disk is full, which shows the search a request that will work when it's sent again.
+fn set_up_with_newcomer(name: Str, stage: Stage) -> Customer {
+  approve(log_in("admin"), "new-{name}")
+  code = mailed_code("new-{name}")
+  set_disk_fault(:full)
+  expect try_enrol("new-{name}", code).status() == 507
+  set_disk_fault(:ok)
+  set_up_team(name, stage)
+}
+
+// These send thousands of generated requests, and fail if one breaks a rule in state.stet, causes
 // a panic or gets a 500.
-test "no sequence of requests breaks a rule" (seed: request_search.Seed) {
+test "before a pass, no sequence of requests breaks a rule" (seed: request_search.Seed) {
   set_time_limit(120s)
-  request_search.run(with_wrapping_server, seed, set_up_team)
+  request_search.run(with_wrapping_server, seed, name => set_up_with_newcomer(name, :before_pass))
+}
+
+test "during a pass, no sequence of requests breaks a rule" (seed: request_search.Seed) {
+  set_time_limit(120s)
+  request_search.run(with_wrapping_server, seed, name => set_up_with_newcomer(name, :during_pass))
 }
