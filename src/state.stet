@@ -52,6 +52,8 @@ pub fn State.command_of(self, id: Str) -> Command {
   @commands.get(id) else panic("a command is never removed")
 }
 
+spec fn State.status_of(self, id: Text) -> Status? { @commands.row(id)?.status }
+
 fn State.set_status(edit self, id: Str, status: Status) {
   if not @commands.update(id, command => { command.status = status }) {
     panic("a command is never removed")
@@ -115,6 +117,23 @@ pub fn State.send_frames(edit self, batch_seen: Int, now: Moment) -> List<Send> 
 
 // Returns false, and changes nothing, if `counter` is outside the window or a repeat.
 pub fn State.acknowledge(edit self, counter: u16, now: Moment) -> Bool {
+  spec was = old self
+  claim result == any frame in was.window.pending { frame.serial % 65_536 == counter }
+  claim result or identical(self, was)
+
+  // The frame with that counter leaves the window, and only its command changes.
+  claim @window.pending == was.window.pending.filter(frame => frame.serial % 65_536 != counter)
+  claim every frame in was.window.pending {
+    if frame.serial % 65_536 == counter {
+      @status_of(frame.command_id) == :acknowledged(counter, now)
+        and @commands.differs_only_at(was.commands, frame.command_id)
+    }
+  }
+
+  claim identical(self, State { ..was, window: @window, commands: @commands })
+  claim @window.size == was.window.size and @window.resend_after == was.window.resend_after
+  claim @window.next_serial == was.window.next_serial
+
   frame = @window.acknowledge(counter) else return false
   @set_status(frame.command_id, :acknowledged(counter, now))
   true
