@@ -76,24 +76,59 @@ pub fn State.withdraw(edit self, email: Str) {
   }
 }
 
+// Returns the ids of up to `count` queued commands, from the front of the queue.
+fn State.oldest_queued(self, count: Int) -> List<Text> {
+  claim result.size <= max(count, 0)
+  claim every id in result { @status_of(id) == :queued }
+  claim every j in 0..result.size {
+    every i in 0..j { result[i] < result[j] }
+  }
+
+  claim every id: Text {
+    if @status_of(id) == :queued and not result.has(id) {
+      result.size >= count and every taken in result { taken < id }
+    }
+  }
+
+  @commands.all_with_key(it => it.waiting, true).limit(count).keys()
+}
+
 // Records the next batch as sent, and returns it. `batch_seen` is the last that reached the
 // antenna.
 pub fn State.send_frames(edit self, batch_seen: Int, now: Moment) -> List<Send> {
-  spec following = old @last_batch + if batch_seen == old @last_batch + 1 { 2 } else { 1 }
-  claim @last_batch == if result.is_empty() { old @last_batch } else { following }
+  spec was = old self
+  spec kept = was.window.pending.size
+  spec is_late = any frame in was.window.pending {
+    not (0s <= now - frame.sent_at < was.window.resend_after)
+  }
+
+  spec first = if batch_seen != was.last_batch or is_late { 0 } else { kept }
+  spec following = was.last_batch + if batch_seen == was.last_batch + 1 { 2 } else { 1 }
+
+  claim @last_batch == if result.is_empty() { was.last_batch } else { following }
 
   // If this reply is lost, the same request can't be mistaken for one that has seen it.
   claim result.is_empty() or @last_batch != batch_seen
 
-  // Nothing goes out that isn't on record.
-  claim every send in result {
-    any serial: Serial {
-      @sends.row((@last_batch, serial)) == some(send) and serial % 65_536 == send.counter
-    }
+  // The batch is the window's frames in order: all of them after a lost reply or a timeout, and
+  // otherwise just the new ones.
+  claim result.size == @window.pending.size - first
+  claim every i, send in result {
+    frame = @window.pending[first + i]
+    send.counter == frame.serial % 65_536
+      and send.command_id == frame.command_id
+      and send.is_resend == (first + i < kept)
+      and send.sent_at == now
+  }
+
+  // Each is on record, with who queued its command.
+  claim every i, send in result {
+    @sends.row((@last_batch, @window.pending[first + i].serial)) == some(send)
+      and was.commands.row(send.command_id)?.operator == send.operator
   }
 
   first_new = @window.next_serial
-  waiting = @commands.all_with_key(it => it.waiting, true).limit(@window.room()).keys()
+  waiting = @oldest_queued(@window.room())
   frames = @window.offer(waiting, now, missed_last_offer: batch_seen != @last_batch)
   if not frames.is_empty() {
     // After a restore from a backup, the antenna may already have the next number.
@@ -101,7 +136,22 @@ pub fn State.send_frames(edit self, batch_seen: Int, now: Moment) -> List<Send> 
   }
 
   var batch = List<Send>()
-  for frame in frames {
+  for done, frame in frames {
+    invariant batch.size == done
+    invariant every id: Text {
+      @commands.row(id)?.operator == was.commands.row(id)?.operator
+    }
+
+    invariant every i, send in batch {
+      send.counter == frames[i].serial % 65_536
+        and send.command_id == frames[i].command_id
+        and send.is_resend == (frames[i].serial < first_new)
+        and send.sent_at == now
+        and was.commands.row(send.command_id)?.operator == send.operator
+    }
+
+    invariant every i, send in batch { @sends.row((@last_batch, frames[i].serial)) == some(send) }
+
     (command_id, counter) = (frame.command_id, frame.counter())
     is_resend = frame.serial < first_new
     if not is_resend { @set_status(command_id, :sent(counter)) }
