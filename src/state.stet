@@ -2,7 +2,7 @@
 import server/saved_state { Tx }
 import server/store
 import ./command { Command, Send, Status }
-import ./window { Serial, Window }
+import ./window { Frame, Serial, Window }
 
 pub const admin_role = 1
 
@@ -127,6 +127,49 @@ pub fn State.send_frames(edit self, batch_seen: Int, now: Moment) -> List<Send> 
       and was.commands.row(send.command_id)?.operator == send.operator
   }
 
+  // Nothing else is recorded, and no record changes.
+  claim every key: (Int, Serial) {
+    @sends.row(key) == was.sends.row(key)
+      or (was.sends.row(key) is none
+        and key.0 == @last_batch
+        and any frame in @window.pending[first..] { frame.serial == key.1 })
+  }
+
+  // The unacknowledged frames keep their counters and commands.
+  claim @window.size == was.window.size and @window.resend_after == was.window.resend_after
+  claim @window.pending.size == kept + @window.next_serial - was.window.next_serial >= kept
+  claim every i, frame in was.window.pending {
+    @window.pending[i] == if first == 0 { Frame { ..frame, sent_at: now } } else { frame }
+  }
+
+  // The new frames take the next counters. Their commands were queued, and are now sent.
+  claim every i in kept..@window.pending.size {
+    frame = @window.pending[i]
+    frame.serial == was.window.next_serial + i - kept
+      and frame.sent_at == now
+      and was.status_of(frame.command_id) == :queued
+      and @status_of(frame.command_id) == :sent(frame.counter())
+  }
+
+  claim every id: Text {
+    @commands.row(id) == was.commands.row(id)
+      or any i in kept..@window.pending.size { @window.pending[i].command_id == id }
+  }
+
+  // They go in the order of their ids, and a command is only left waiting behind a full window.
+  claim every j in kept..@window.pending.size {
+    every i in kept..j {
+      @window.pending[i].command_id < @window.pending[j].command_id
+    }
+  }
+
+  claim every id: Text {
+    if @status_of(id) == :queued {
+      @window.pending.first()?.serial == @window.next_serial - @window.size
+        and every i in kept..@window.pending.size { @window.pending[i].command_id < id }
+    }
+  }
+
   first_new = @window.next_serial
   waiting = @oldest_queued(@window.room())
   frames = @window.offer(waiting, now, missed_last_offer: batch_seen != @last_batch)
@@ -151,6 +194,22 @@ pub fn State.send_frames(edit self, batch_seen: Int, now: Moment) -> List<Send> 
     }
 
     invariant every i, send in batch { @sends.row((@last_batch, frames[i].serial)) == some(send) }
+
+    invariant every key: (Int, Serial) {
+      @sends.row(key) == was.sends.row(key)
+        or (was.sends.row(key) is none
+          and key.0 == @last_batch
+          and any i in 0..done { frames[i].serial == key.1 })
+    }
+
+    invariant every i in 0..done {
+      frames[i].serial < first_new or @status_of(frames[i].command_id) == :sent(frames[i].counter())
+    }
+
+    invariant every id: Text {
+      @commands.row(id) == was.commands.row(id)
+        or any i in 0..done { frames[i].serial >= first_new and frames[i].command_id == id }
+    }
 
     (command_id, counter) = (frame.command_id, frame.counter())
     is_resend = frame.serial < first_new
