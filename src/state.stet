@@ -54,6 +54,20 @@ pub fn State.command_of(self, id: Str) -> Command {
 
 spec fn State.status_of(self, id: Text) -> Status? { @commands.row(id)?.status }
 
+// The window's unacknowledged frames are just the commands whose state is `sent`, with the same
+// counters, and there are none before the first batch. `State.rules` proves that this stays true.
+pub spec fn State.is_in_step(self) -> Bool {
+  (@last_batch > 0 or @window.pending.is_empty())
+    and every frame in @window.pending { @status_of(frame.command_id) == :sent(frame.counter()) }
+    and every id: Text {
+      if @status_of(id) is some(:sent(_)) {
+        any frame in @window.pending { frame.command_id == id }
+      }
+    }
+}
+
+pub proof fn new_state_is_in_step() { claim State {}.is_in_step() }
+
 fn State.set_status(edit self, id: Str, status: Status) {
   if not @commands.update(id, command => { command.status = status }) {
     panic("a command is never removed")
@@ -170,6 +184,8 @@ pub fn State.send_frames(edit self, batch_seen: Int, now: Moment) -> List<Send> 
     }
   }
 
+  claim if was.is_in_step() { @is_in_step() }
+
   first_new = @window.next_serial
   waiting = @oldest_queued(@window.room())
   frames = @window.offer(waiting, now, missed_last_offer: batch_seen != @last_batch)
@@ -242,6 +258,7 @@ pub fn State.acknowledge(edit self, counter: u16, now: Moment) -> Bool {
   claim identical(self, State { ..was, window: @window, commands: @commands })
   claim @window.size == was.window.size and @window.resend_after == was.window.resend_after
   claim @window.next_serial == was.window.next_serial
+  claim if was.is_in_step() { @is_in_step() }
 
   frame = @window.acknowledge(counter) else return false
   @set_status(frame.command_id, :acknowledged(counter, now))
@@ -322,5 +339,9 @@ pub State is saved_state.Stored {
     })
 
     tx.guard_rule("a send is of an unacknowledged command, and its record stays", is_true_record)
+
+    if not tx.skips_proof {
+      proved require if before.is_in_step() { after.is_in_step() }
+    }
   }
 }
