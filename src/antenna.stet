@@ -5,7 +5,7 @@ import server/http { Request, Response, SignedIn }
 import server/rules
 import server/verbs { Verbs }
 import ./command { Arguments, Command, Send }
-import ./state { database }
+import ./state { State, database }
 
 // These take only a key from antenna_keys.stet, and no other route takes one.
 pub fn add_routes(edit router: http.Router<Text>) {
@@ -62,15 +62,49 @@ data Outcome is Json { applied: List<u16> = [], ignored: List<u16> = [] }
 fn acknowledge(caller: SignedIn<Text>, request: Request, received: Acknowledgements) -> Response {
   database.write(request, caller, (state, tx) => {
     tx.allow_when_full()
-    var outcome = Outcome {}
-    for counter in received.counters {
-      if state.acknowledge(counter, tx.now) {
-        outcome.applied.push(counter)
-      } else {
-        outcome.ignored.push(counter)
-      }
+    http.json_of(200, apply(edit state, received, tx.now))
+  })
+}
+
+fn apply(edit state: State, received: Acknowledgements, now: Moment) -> Outcome {
+  spec was = old state
+
+  // A command is acknowledged if it's waiting for one of these counters. No other changes.
+  claim if was.is_in_step() {
+    state.is_in_step() and state.has_applied(received.counters, was, now)
+  }
+
+  // The reply says which counters found a frame.
+  claim every counter: u16 {
+    result.applied.has(counter) == (received.counters.has(counter) and was.window.awaits(counter))
+  }
+
+  claim is_permutation(result.applied + result.ignored, received.counters)
+
+  var outcome = Outcome {}
+  for done, counter in received.counters {
+    invariant if was.is_in_step() {
+      state.is_in_step() and state.has_applied(received.counters[..done], was, now)
     }
 
-    http.json_of(200, outcome)
-  })
+    invariant every other: u16 {
+      state.window.awaits(other)
+        == (was.window.awaits(other) and not received.counters[..done].has(other))
+    }
+
+    invariant every other: u16 {
+      outcome.applied.has(other)
+        == (received.counters[..done].has(other) and was.window.awaits(other))
+    }
+
+    invariant is_permutation(outcome.applied + outcome.ignored, received.counters[..done])
+
+    if state.acknowledge(counter, now) {
+      outcome.applied.push(counter)
+    } else {
+      outcome.ignored.push(counter)
+    }
+  }
+
+  outcome
 }

@@ -52,7 +52,7 @@ pub fn State.command_of(self, id: Str) -> Command {
   @commands.get(id) else panic("a command is never removed")
 }
 
-spec fn State.status_of(self, id: Text) -> Status? { @commands.row(id)?.status }
+pub spec fn State.status_of(self, id: Text) -> Status? { @commands.row(id)?.status }
 
 // The window's unacknowledged frames are just the commands whose state is `sent`, with the same
 // counters, and there are none before the first batch. `State.rules` proves that this stays true.
@@ -240,10 +240,22 @@ pub fn State.send_frames(edit self, batch_seen: Int, now: Moment) -> List<Send> 
   batch
 }
 
+// Whether the commands that had been sent with one of `counters` have been acknowledged since
+// `was`, and every other command's state is as it was.
+pub spec fn State.has_applied(self, counters: [u16], was: State, now: Moment) -> Bool {
+  every id: Text {
+    if was.status_of(id) is some(:sent(counter)) and counters.has(counter) {
+      @status_of(id) == :acknowledged(counter, now)
+    } else {
+      @status_of(id) == was.status_of(id)
+    }
+  }
+}
+
 // Returns false, and changes nothing, if `counter` is outside the window or a repeat.
 pub fn State.acknowledge(edit self, counter: u16, now: Moment) -> Bool {
   spec was = old self
-  claim result == any frame in was.window.pending { frame.serial % 65_536 == counter }
+  claim result == was.window.awaits(counter)
   claim result or identical(self, was)
 
   // The frame with that counter leaves the window, and only its command changes.
@@ -258,7 +270,7 @@ pub fn State.acknowledge(edit self, counter: u16, now: Moment) -> Bool {
   claim identical(self, State { ..was, window: @window, commands: @commands })
   claim @window.size == was.window.size and @window.resend_after == was.window.resend_after
   claim @window.next_serial == was.window.next_serial
-  claim if was.is_in_step() { @is_in_step() }
+  claim if was.is_in_step() { @is_in_step() and @has_applied([counter], was, now) }
 
   frame = @window.acknowledge(counter) else return false
   @set_status(frame.command_id, :acknowledged(counter, now))

@@ -52,6 +52,10 @@ spec fn Window.is_pending(self, frame: Frame) -> Bool {
   }
 }
 
+pub spec fn Window.awaits(self, counter: u16) -> Bool {
+  any frame in @pending { frame.serial % 65_536 == counter }
+}
+
 pub Window is store.Row
 
 pub fn Window.new(
