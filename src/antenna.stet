@@ -3,6 +3,7 @@ import json { Json }
 import logging
 import server/http { Request, Response, SignedIn }
 import server/rules
+import server/saved_state
 import server/verbs { Verbs }
 import ./command { Arguments, Command, Send }
 import ./state { State, database }
@@ -33,16 +34,13 @@ data Batch is Json { batch: Int, frames: List<FrameView> }
 // This uses `change` and not `write`, which would answer a repeated idempotency key with the first
 // reply. Its frames would then go out unrecorded, and even if they had since been acknowledged.
 fn fetch(caller: SignedIn<Text>, wanted: Fetch) -> Batch {
-  reply = database.change(rules.caller(caller), (state, tx) => {
-    frames = state.send_frames(wanted.last_batch, tx.now).map(send => {
-      Send { counter, command_id, operator, is_resend, .. } = send
-      Command { name, arguments, .. } = state.command_of(command_id)
-      FrameView { counter, command_id, name, arguments, operator, is_resend }
-    })
+  // Nothing goes out until it has been saved.
+  claim if succeeds {
+    any saved_state.Database<State>.change<Batch>(_, _) returned saved { saved == result }
+  }
 
-    Batch { batch: state.last_batch, frames }
-  })
-
+  reply =
+    database.change(rules.caller(caller), (state, tx) => next_batch(edit state, wanted, tx.now))
   for frame in reply.frames {
     logging.log(
       :info,
@@ -53,6 +51,36 @@ fn fetch(caller: SignedIn<Text>, wanted: Fetch) -> Batch {
   }
 
   reply
+}
+
+fn next_batch(edit state: State, wanted: Fetch, now: Moment) -> Batch {
+  // The reply has just what was recorded as sent, in the same order.
+  claim State.send_frames.calls.size == 1 and result.batch == state.last_batch
+  claim any State.send_frames(_, seen, at) returned sends {
+    seen == wanted.last_batch
+      and at == now
+      and result.frames.size == sends.size
+      and every i, frame in result.frames {
+        Send { counter, command_id, operator, is_resend, .. } = sends[i]
+        (frame.counter, frame.command_id, frame.operator, frame.is_resend)
+          == (counter, command_id, operator, is_resend)
+      }
+  }
+
+  // The spacecraft is told what the operator queued, and nothing else.
+  claim every frame in result.frames {
+    state.commands.row(frame.command_id) is some(command)
+      and (frame.name, frame.arguments, frame.operator)
+        == (command.name, command.arguments, command.operator)
+  }
+
+  frames = state.send_frames(wanted.last_batch, now).map(send => {
+    Send { counter, command_id, operator, is_resend, .. } = send
+    Command { name, arguments, .. } = state.command_of(command_id)
+    FrameView { counter, command_id, name, arguments, operator, is_resend }
+  })
+
+  Batch { batch: state.last_batch, frames }
 }
 
 data Acknowledgements is Json { counters: List<u16> }
