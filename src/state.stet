@@ -135,9 +135,11 @@ pub fn State.send_frames(edit self, batch_seen: Int, now: Moment) -> List<Send> 
       and send.sent_at == now
   }
 
-  // Each is on record, with who queued its command.
+  // Each has a new record, with who queued its command.
   claim every i, send in result {
-    @sends.row((@last_batch, @window.pending[first + i].serial)) == some(send)
+    key = (@last_batch, @window.pending[first + i].serial)
+    was.sends.row(key) is none
+      and @sends.row(key) == some(send)
       and was.commands.row(send.command_id)?.operator == send.operator
   }
 
@@ -209,7 +211,10 @@ pub fn State.send_frames(edit self, batch_seen: Int, now: Moment) -> List<Send> 
         and was.commands.row(send.command_id)?.operator == send.operator
     }
 
-    invariant every i, send in batch { @sends.row((@last_batch, frames[i].serial)) == some(send) }
+    invariant every i, send in batch {
+      key = (@last_batch, frames[i].serial)
+      was.sends.row(key) is none and @sends.row(key) == some(send)
+    }
 
     invariant every key: (Int, Serial) {
       @sends.row(key) == was.sends.row(key)
@@ -277,6 +282,15 @@ pub fn State.acknowledge(edit self, counter: u16, now: Moment) -> Bool {
   true
 }
 
+// Whether each frame that has gone out since `before` has a new record in the latest batch.
+spec fn State.has_recorded_sends_since(self, before: State) -> Bool {
+  every frame in @window.pending {
+    before.window.pending.has(frame)
+      or (before.sends.row((@last_batch, frame.serial)) is none
+        and @sends.row((@last_batch, frame.serial))?.command_id == frame.command_id)
+  }
+}
+
 fn may_follow(earlier: Status, later: Status) -> Bool {
   earlier == later or match later {
     :queued => false
@@ -295,7 +309,8 @@ pub State is saved_state.Stored {
 
     is_admin = tx.role >= admin_role
     by_admin = approved.all_changes(before.approved, (_, _, _) => is_admin)
-    tx.guard_rule("only an admin changes who is approved", by_admin)
+    kept_by_admin = tx.keeps_rule("only an admin changes who is approved", by_admin)
+    proved require kept_by_admin
 
     is_intact = commands.all_changes(before.commands, (_, was, now) => {
       earlier = was else return true
@@ -352,8 +367,12 @@ pub State is saved_state.Stored {
 
     tx.guard_rule("a send is of an unacknowledged command, and its record stays", is_true_record)
 
+    // These are proved of every route and job, and never run. Only this file's tests skip them.
     if not tx.skips_proof {
       proved require if before.is_in_step() { after.is_in_step() }
+      proved require if before.is_in_step() { moves_forward }
+      proved require if before.is_in_step() { is_true_record }
+      proved require after.has_recorded_sends_since(before)
     }
   }
 }
