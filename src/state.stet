@@ -68,6 +68,15 @@ pub spec fn State.is_in_step(self) -> Bool {
 
 pub proof fn new_state_is_in_step() { claim State {}.is_in_step() }
 
+// Operators never see more than the window's size of commands as sent and unacknowledged.
+pub proof fn sent_commands_fit_window(state: State, ids: [Text]) {
+  require state.is_in_step(), ids.all_distinct(id => id)
+  require every id in ids { state.status_of(id) is some(:sent(_)) }
+  claim ids.size <= state.window.size
+
+  pigeonhole(ids, id => id, state.window.pending.map(frame => frame.command_id))
+}
+
 fn State.set_status(edit self, id: Str, status: Status) {
   if not @commands.update(id, command => { command.status = status }) {
     panic("a command is never removed")
@@ -76,16 +85,39 @@ fn State.set_status(edit self, id: Str, status: Status) {
 
 // Returns false if the command has been sent, since the spacecraft may already have it.
 pub fn State.cancel(edit self, id: Str) -> Bool {
+  claim result == ((old self).status_of(id) is some(:queued | :canceled))
+  claim if result {
+    @status_of(id) == :canceled and @commands.differs_only_at(old @commands, id)
+  } else {
+    identical(self, old self)
+  }
+
   if @command_of(id).status is :sent(_) | :acknowledged(_, _) { return false }
   @set_status(id, :canceled)
   true
 }
 
+spec fn State.is_queued_by(self, id: Text, email: Str) -> Bool {
+  @commands.row(id) is some(command) and command.status is :queued and command.operator == email
+}
+
 // Withdraws an address's approval, and cancels its commands that haven't been sent. Those that have
 // are still resent, since the spacecraft expects their counters.
 pub fn State.withdraw(edit self, email: Str) {
+  spec was = old self
+  claim @approved.row(email) is none and @approved.differs_only_at(was.approved, email)
+  claim every id: Text {
+    @status_of(id) == if was.is_queued_by(id, email) { :canceled } else { was.status_of(id) }
+  }
+
   @approved.remove(email)
-  for id in @commands.all_with_key(it => it.waiting_for, email).keys() {
+  ids = @commands.all_with_key(it => it.waiting_for, email).keys()
+  prove every id: Text { ids.has(id) == was.is_queued_by(id, email) }
+  for done, id in ids {
+    invariant every other: Text {
+      @status_of(other) == if ids[..done].has(other) { :canceled } else { was.status_of(other) }
+    }
+
     @set_status(id, :canceled)
   }
 }
@@ -187,6 +219,31 @@ pub fn State.send_frames(edit self, batch_seen: Int, now: Moment) -> List<Send> 
   }
 
   claim if was.is_in_step() { @is_in_step() }
+
+  // The spacecraft is never sent a command that was canceled or acknowledged, or one under a
+  // second counter.
+  claim if was.is_in_step() {
+    every send in result {
+      was.status_of(send.command_id) is some(status)
+        and if send.is_resend { status == :sent(send.counter) } else { status is :queued }
+    }
+  }
+
+  // A batch never has a lower counter after a higher one, allowing for the wrap.
+  claim every j in 0..result.size {
+    every i in 0..j {
+      0 < (Int(result[j].counter) - result[i].counter).floor_mod(65_536) < @window.size
+    }
+  }
+
+  // After a lost reply or a timeout, no unacknowledged command is left out, to be overtaken.
+  claim if was.is_in_step() and (batch_seen != was.last_batch or is_late) {
+    every id: Text {
+      if was.status_of(id) is some(:sent(_)) {
+        any send in result { send.command_id == id }
+      }
+    }
+  }
 
   first_new = @window.next_serial
   waiting = @oldest_queued(@window.room())
