@@ -1,4 +1,6 @@
 // The stored data, and the rules that every change to it has to pass.
+part uplink
+
 import server/saved_state { Tx }
 import server/store
 import ./command { Command, Send, Status }
@@ -120,223 +122,6 @@ pub fn State.withdraw(edit self, email: Str) {
 
     @set_status(id, :canceled)
   }
-}
-
-// Returns the ids of up to `count` queued commands, from the front of the queue.
-fn State.oldest_queued(self, count: Int) -> List<Text> {
-  claim result.size <= max(count, 0)
-  claim every id in result { @status_of(id) == :queued }
-  claim every j in 0..result.size {
-    every i in 0..j { result[i] < result[j] }
-  }
-
-  claim every id: Text {
-    if @status_of(id) == :queued and not result.has(id) {
-      result.size >= count and every taken in result { taken < id }
-    }
-  }
-
-  @commands.all_with_key(it => it.waiting, true).limit(count).keys()
-}
-
-// Records the next batch as sent, and returns it. `batch_seen` is the last that reached the
-// antenna.
-pub fn State.send_frames(edit self, batch_seen: Int, now: Moment) -> List<Send> {
-  spec was = old self
-  spec kept = was.window.pending.size
-  spec is_late = any frame in was.window.pending {
-    not (0s <= now - frame.sent_at < was.window.resend_after)
-  }
-
-  spec first = if batch_seen != was.last_batch or is_late { 0 } else { kept }
-  spec following = was.last_batch + if batch_seen == was.last_batch + 1 { 2 } else { 1 }
-
-  claim @last_batch == if result.is_empty() { was.last_batch } else { following }
-
-  // If this reply is lost, the same request can't be mistaken for one that has seen it.
-  claim result.is_empty() or @last_batch != batch_seen
-
-  // The batch is the window's frames in order: all of them after a lost reply or a timeout, and
-  // otherwise just the new ones.
-  claim result.size == @window.pending.size - first
-  claim every i, send in result {
-    frame = @window.pending[first + i]
-    send.counter == frame.serial % 65_536
-      and send.command_id == frame.command_id
-      and send.is_resend == (first + i < kept)
-      and send.sent_at == now
-  }
-
-  // Each has a new record, with who queued its command.
-  claim every i, send in result {
-    key = (@last_batch, @window.pending[first + i].serial)
-    was.sends.row(key) is none
-      and @sends.row(key) == some(send)
-      and was.commands.row(send.command_id)?.operator == send.operator
-  }
-
-  // Nothing else is recorded, and no record changes.
-  claim every key: (Int, Serial) {
-    @sends.row(key) == was.sends.row(key)
-      or (was.sends.row(key) is none
-        and key.0 == @last_batch
-        and any frame in @window.pending[first..] { frame.serial == key.1 })
-  }
-
-  // The unacknowledged frames keep their counters and commands.
-  claim @window.size == was.window.size and @window.resend_after == was.window.resend_after
-  claim @window.pending.size == kept + @window.next_serial - was.window.next_serial >= kept
-  claim every i, frame in was.window.pending {
-    @window.pending[i] == if first == 0 { Frame { ..frame, sent_at: now } } else { frame }
-  }
-
-  // The new frames take the next counters. Their commands were queued, and are now sent.
-  claim every i in kept..@window.pending.size {
-    frame = @window.pending[i]
-    frame.serial == was.window.next_serial + i - kept
-      and frame.sent_at == now
-      and was.status_of(frame.command_id) == :queued
-      and @status_of(frame.command_id) == :sent(frame.counter())
-  }
-
-  claim every id: Text {
-    @commands.row(id) == was.commands.row(id)
-      or any i in kept..@window.pending.size { @window.pending[i].command_id == id }
-  }
-
-  // They go in the order of their ids, and a command is only left waiting behind a full window.
-  claim every j in kept..@window.pending.size {
-    every i in kept..j {
-      @window.pending[i].command_id < @window.pending[j].command_id
-    }
-  }
-
-  claim every id: Text {
-    if @status_of(id) == :queued {
-      @window.pending.first()?.serial == @window.next_serial - @window.size
-        and every i in kept..@window.pending.size { @window.pending[i].command_id < id }
-    }
-  }
-
-  claim if was.is_in_step() { @is_in_step() }
-
-  // The spacecraft is never sent a command that was canceled or acknowledged, or one under a
-  // second counter.
-  claim if was.is_in_step() {
-    every send in result {
-      was.status_of(send.command_id) is some(status)
-        and if send.is_resend { status == :sent(send.counter) } else { status is :queued }
-    }
-  }
-
-  // A batch never has a lower counter after a higher one, allowing for the wrap.
-  claim every j in 0..result.size {
-    every i in 0..j {
-      0 < (Int(result[j].counter) - result[i].counter).floor_mod(65_536) < @window.size
-    }
-  }
-
-  // After a lost reply or a timeout, no unacknowledged command is left out, to be overtaken.
-  claim if was.is_in_step() and (batch_seen != was.last_batch or is_late) {
-    every id: Text {
-      if was.status_of(id) is some(:sent(_)) {
-        any send in result { send.command_id == id }
-      }
-    }
-  }
-
-  first_new = @window.next_serial
-  waiting = @oldest_queued(@window.room())
-  frames = @window.offer(waiting, now, missed_last_offer: batch_seen != @last_batch)
-  if not frames.is_empty() {
-    // After a restore from a backup, the antenna may already have the next number.
-    @last_batch += if batch_seen == @last_batch + 1 { 2 } else { 1 }
-  }
-
-  var batch = List<Send>()
-  for done, frame in frames {
-    invariant batch.size == done
-    invariant every id: Text {
-      @commands.row(id)?.operator == was.commands.row(id)?.operator
-    }
-
-    invariant every i, send in batch {
-      send.counter == frames[i].serial % 65_536
-        and send.command_id == frames[i].command_id
-        and send.is_resend == (frames[i].serial < first_new)
-        and send.sent_at == now
-        and was.commands.row(send.command_id)?.operator == send.operator
-    }
-
-    invariant every i, send in batch {
-      key = (@last_batch, frames[i].serial)
-      was.sends.row(key) is none and @sends.row(key) == some(send)
-    }
-
-    invariant every key: (Int, Serial) {
-      @sends.row(key) == was.sends.row(key)
-        or (was.sends.row(key) is none
-          and key.0 == @last_batch
-          and any i in 0..done { frames[i].serial == key.1 })
-    }
-
-    invariant every i in 0..done {
-      frames[i].serial < first_new or @status_of(frames[i].command_id) == :sent(frames[i].counter())
-    }
-
-    invariant every id: Text {
-      @commands.row(id) == was.commands.row(id)
-        or any i in 0..done { frames[i].serial >= first_new and frames[i].command_id == id }
-    }
-
-    (command_id, counter) = (frame.command_id, frame.counter())
-    is_resend = frame.serial < first_new
-    if not is_resend { @set_status(command_id, :sent(counter)) }
-
-    operator = @command_of(command_id).operator
-    send = Send { command_id, operator, counter, is_resend, sent_at: now }
-    @sends.insert((@last_batch, frame.serial), send)
-    batch.push(send)
-  }
-
-  batch
-}
-
-// Whether the commands that had been sent with one of `counters` have been acknowledged since
-// `was`, and every other command's state is as it was.
-pub spec fn State.has_applied(self, counters: [u16], was: State, now: Moment) -> Bool {
-  every id: Text {
-    if was.status_of(id) is some(:sent(counter)) and counters.has(counter) {
-      @status_of(id) == :acknowledged(counter, now)
-    } else {
-      @status_of(id) == was.status_of(id)
-    }
-  }
-}
-
-// Returns false, and changes nothing, if `counter` is outside the window or a repeat.
-pub fn State.acknowledge(edit self, counter: u16, now: Moment) -> Bool {
-  spec was = old self
-  claim result == was.window.awaits(counter)
-  claim result or identical(self, was)
-
-  // The frame with that counter leaves the window, and only its command changes.
-  claim @window.pending == was.window.pending.filter(frame => frame.serial % 65_536 != counter)
-  claim every frame in was.window.pending {
-    if frame.serial % 65_536 == counter {
-      @status_of(frame.command_id) == :acknowledged(counter, now)
-        and @commands.differs_only_at(was.commands, frame.command_id)
-    }
-  }
-
-  claim identical(self, State { ..was, window: @window, commands: @commands })
-  claim @window.size == was.window.size and @window.resend_after == was.window.resend_after
-  claim @window.next_serial == was.window.next_serial
-  claim if was.is_in_step() { @is_in_step() and @has_applied([counter], was, now) }
-
-  frame = @window.acknowledge(counter) else return false
-  @set_status(frame.command_id, :acknowledged(counter, now))
-  true
 }
 
 // Whether each frame that has gone out since `before` has a new record in the latest batch.
