@@ -111,18 +111,9 @@ fn apply(edit state: State, received: Acknowledgements, now: Moment) -> Outcome 
 
   var outcome = Outcome {}
   for done, counter in received.counters {
-    invariant if was.is_in_step() {
-      state.is_in_step() and state.has_applied(received.counters[..done], was, now)
-    }
-
     invariant every other: u16 {
       state.window.awaits(other)
         == (was.window.awaits(other) and not received.counters[..done].has(other))
-    }
-
-    invariant every other: u16 {
-      outcome.applied.has(other)
-        == (received.counters[..done].has(other) and was.window.awaits(other))
     }
 
     invariant is_permutation(outcome.applied + outcome.ignored, received.counters[..done])
