@@ -1,4 +1,5 @@
 import server/scenarios { anonymous, as_user, checkpoint, consistently, wait }
+import server/two_worlds
 import ./desk {
   approve, log_in, mailed_code, new_operator, ask_for_code, try_enrol, try_log_in, with_server,
 }
@@ -27,6 +28,29 @@ test "an address that isn't approved is mailed nothing" {
     _ = new_operator(log_in("admin"), "ann")
     expect consistently(20s, () => since.outgoing_calls("MAIL").size == 1)
     expect anonymous().post("/enrol/code", `{"email":"eve"}`).status() == 400
+  })
+}
+
+test "only an admin can tell whether an address is approved, or has enrolled" {
+  has_enrolled = each(false, true)
+  two_worlds.run(with_server, worlds => {
+    admin = log_in("admin")
+    bo = new_operator(admin, "bo")
+    _ = worlds.secretly(owner: admin, outsiders: [anonymous(), bo], () => {
+      if has_enrolled { _ = new_operator(admin, "ann") } else { approve(admin, "ann") }
+      admin.get("/operators")
+    })
+
+    // Go past the hourly limit on an address's mail, once Ann's own request no longer counts. One
+    // that's over the limit is answered sooner, which would show in the times of later replies.
+    wait(1h)
+    for _ in 0..7 {
+      _ = anonymous().post("/enrol/code", `{"email":"ann@example.edu"}`)
+    }
+
+    _ = try_enrol("ann", "aaaa-aaaa-aaaa")
+    _ = anonymous().post("/login", `{"email":"ann@example.edu","password":"a wrong guess"}`)
+    _ = bo.delete("/operators/ann@example.edu")
   })
 }
 
