@@ -1,5 +1,6 @@
 // These tests break each rule in `State.rules` on purpose. The routes never do, so nothing else
 // would notice if a rule were weakened or removed.
+import server/members
 
 const ping = Command {
   name: "PING",
@@ -33,6 +34,25 @@ test "a command names the approved operator who queued it" {
     == "a command names the approved operator who queued it"
 }
 
+test "a member queues only in their own name, and only if they're approved or an admin" {
+  (is_approved, role) = (each(false, true), each(0, admin_role))
+  operator = each("ann@example.edu", "bo@example.edu")
+
+  var set_up = saved_state.fake_tx("", Moment.epoch())
+  ann = members.add_account(edit set_up, "ann@example.edu", members.no_password(), database)
+  var tx = saved_state.fake_tx(ann.id, Moment.epoch(), role)
+  tx.members = set_up.members
+
+  var before = State {}
+  before.approved.put("bo@example.edu", Moment.epoch())
+  if is_approved { before.approved.put("ann@example.edu", Moment.epoch()) }
+  var after = copy before
+  after.commands.insert("a", Command { ..ping, operator })
+  saved_state.run_rules(before, after, edit tx)
+  expect (tx.broken_rule is none)
+    == (operator == "ann@example.edu" and (is_approved or role == admin_role))
+}
+
 test "only an admin changes who is approved" {
   expect broken_rule(state => state.approved.put("bo@example.edu", Moment.epoch()))
     == "only an admin changes who is approved"
@@ -42,6 +62,24 @@ test "a command's state only moves forward, and its counter stays" {
   status = each(Status.queued, :canceled, :sent(1), :acknowledged(1, Moment.epoch()))
   expect broken_rule(state => state.set_status("sent", status))
     == "a command's state only moves forward, and its counter stays"
+}
+
+test "the only steps are canceling, sending, and acknowledging the counter that was sent" {
+  now = Moment.epoch()
+  statuses = [
+    Status.queued,
+    :canceled,
+    :sent(0),
+    :sent(1),
+    :acknowledged(0, now),
+    :acknowledged(1, now),
+  ]
+  steps = [(0, 1), (0, 2), (0, 3), (2, 4), (3, 5)]
+  for from, earlier in statuses {
+    for to, later in statuses {
+      expect may_follow(earlier, later) == (from == to or steps.has((from, to)))
+    }
+  }
 }
 
 test "a send is of an unacknowledged command, and its record stays" {
@@ -68,6 +106,7 @@ test "a send is of an unacknowledged command, and its record stays" {
 }
 
 test "once a frame has been sent, the counters never go back" {
-  expect broken_rule(state => { state.window = Window() })
-    == "once a frame has been sent, the counters never go back"
+  rule = "once a frame has been sent, the counters never go back"
+  expect broken_rule(state => { state.window = Window() }) == rule
+  expect broken_rule(state => { state.last_batch = 0 }) == rule
 }
