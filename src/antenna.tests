@@ -1,4 +1,4 @@
-import server/scenarios { checkpoint, kill, move_clock, power_loss, start, wait }
+import server/scenarios { checkpoint, kill, move_clock, power_loss, set_disk_fault, start, wait }
 import ./desk { Antenna, counters_in, log_in, new_key, new_operator, queue, with_server }
 
 with scenarios
@@ -148,5 +148,41 @@ test "a clock that's set back neither reorders the queue nor stalls the resends"
     _ = queue(admin, "C")
     batch = antenna.fetch()
     expect [0, 1, 2].map(i => batch.text_at("frames.{i}.name")) == ["A", "B", "C"]
+  })
+}
+
+test "the log has one line for each frame, with its own operator, counter and batch" {
+  with_server(() => {
+    admin = log_in("admin")
+    var antenna = Antenna(admin)
+    ann = new_operator(admin, "ann")
+    since = checkpoint()
+    first = queue(admin, "A")
+    _ = antenna.fetch()
+    second = queue(ann, "B")
+    wait(30s)
+    for _ in 0..2 { _ = antenna.fetch() }
+
+    lines = since.log_lines().filter_map(line => line.cut_text("info: frame ").1)
+    expect lines == [
+      "sent operator=\"admin@example.edu\" command=\"{first}\" counter=0 batch=1",
+      "resent operator=\"admin@example.edu\" command=\"{first}\" counter=0 batch=2",
+      "sent operator=\"ann@example.edu\" command=\"{second}\" counter=1 batch=2",
+    ]
+  })
+}
+
+test "a fetch that can't be saved sends nothing, and uses up no counter" {
+  with_server(() => {
+    admin = log_in("admin")
+    var antenna = Antenna(admin)
+    id = queue(admin, "PING")
+    since = checkpoint()
+    set_disk_fault(:full)
+    expect antenna.fetch().status() == 507 and not since.was_logged("frame sent")
+    set_disk_fault(:ok)
+
+    expect admin.get("/commands/{id}").text_at("state") == "queued"
+    expect antenna.counters() == [0]
   })
 }

@@ -1,3 +1,4 @@
+import json
 import tasks
 import server/scenarios { anonymous, power_loss, start, wait }
 import ./desk { Antenna, log_in, new_operator, queue, with_server }
@@ -121,5 +122,45 @@ test "an operator has at most 1,000 commands waiting" {
     var antenna = Antenna(admin)
     _ = antenna.fetch()
     expect admin.post("/commands", `{"name":"PING"}`).status() == 201
+  })
+}
+
+test "a command shows when it was queued, each time that it went out, and when it was acknowledged" {
+  with_server(() => {
+    admin = log_in("admin")
+    var antenna = Antenna(admin)
+    id = queue(admin, "PING")
+    for _ in 0..2 {
+      wait(10m)
+      expect antenna.counters() == [0]
+    }
+
+    wait(10m)
+    _ = antenna.acknowledge([0])
+    shown = admin.get("/commands/{id}")
+    expect shown.int_at("counter") == 0
+    expect shown.is_time_near("queued_at", -30m) and shown.is_time_near("acknowledged_at", 0s)
+
+    first = admin.get("/commands/{id}/sends?limit=1")
+    expect first.is_time_near("sends.0.sent_at", -20m)
+    last = admin.get("/commands/{id}/sends?limit=1&from={first.text_at("next")}")
+    expect last.is_time_near("sends.0.sent_at", -10m) and last.json_at("next") == "null"
+  })
+}
+
+fn command_of_size(name: Size, arguments: Size, argument: Size) -> Text {
+  json.object()
+    .put("name", "N".repeat(name))
+    .put("arguments", List.filled(arguments, "a".repeat(argument)))
+    .finish()
+}
+
+test "a command may be as large as its limits, and no larger" {
+  with_server(() => {
+    admin = log_in("admin")
+    expect admin.post("/commands", command_of_size(100, 32, 1_024)).status() == 201
+    expect admin.post("/commands", command_of_size(101, 1, 1)).status() == 400
+    expect admin.post("/commands", command_of_size(1, 33, 1)).status() == 400
+    expect admin.post("/commands", command_of_size(1, 1, 1_025)).status() == 400
   })
 }

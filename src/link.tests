@@ -37,5 +37,8 @@ test "the window can't shrink past its frames, and the counters can't be restart
     for body in [`{"window_size":0}`, `{"window_size":257}`, `{"resend_after_seconds":0}`] {
       expect admin.patch("/link", body).status() == 400
     }
+
+    expect admin.patch("/link", `{"resend_after_seconds":86400}`).status() == 200
+    expect admin.patch("/link", `{"resend_after_seconds":86401}`).status() == 400
   })
 }
