@@ -10,7 +10,7 @@ import server/mail
 import server/members
 import server/saved_state { Draft }
 import server/verbs { Verbs }
-import ./state { admin_role, database }
+import ./state { State, admin_role, database }
 
 // server/email_codes and server/members limit the rate of the public routes themselves.
 pub fn add_routes(edit router: http.Router<Text>) {
@@ -59,6 +59,9 @@ fn enrol(_: Anyone<NoLimit>, request: Request, form: Enrolment) -> Response {
 
   login = members.Login(email, form.password)
   members.sign_up_and_log_in(request, login, database, (Draft { state, tx }, member) => {
+    // No test can get a code for an address that isn't approved, so the check needs a claim.
+    claim if succeeds { State.is_approved(_, email) returned true }
+
     if not state.is_approved(email) { fail error.forbidden(code: "not_approved") }
     email_codes.confirm(edit tx, member.owner(), form.code, database)
     email_codes.end_all(edit tx, email, database)

@@ -77,3 +77,26 @@ test "someone who enrols during their withdrawal is left with no account" {
     expect try_log_in("ann").status() == 401
   })
 }
+
+test "an admin can't be withdrawn, and the attempt cancels nothing" {
+  with_server(() => {
+    admin = log_in("admin")
+    desk.approve(admin, "admin")
+    id = queue(admin, "PING")
+    expect admin.delete("/operators/admin@example.edu").status() == 403
+    expect admin.get("/commands/{id}").text_at("state") == "queued"
+    expect try_log_in("admin").json_at("is_admin") == "true"
+  })
+}
+
+test "approving an operator again changes nothing" {
+  with_server(() => {
+    admin = log_in("admin")
+    _ = new_operator(admin, "ann")
+    listed = admin.get("/operators").body
+    wait(1m)
+    desk.approve(admin, "ANN")
+    expect admin.get("/operators").body == listed
+    expect try_log_in("ann").json_at("is_admin") == "false"
+  })
+}

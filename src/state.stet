@@ -48,7 +48,11 @@ pub const database = saved_state.Database<State>.new()
 
 pub fn State.new() -> State { State {} }
 
-pub fn State.is_approved(self, email: Str) -> Bool { @approved.has(email.lower_ascii()) }
+pub fn State.is_approved(self, email: Str) -> Bool {
+  claim result == (@approved.row(email.lower_ascii()) is not none)
+
+  @approved.has(email.lower_ascii())
+}
 
 pub fn State.command_of(self, id: Str) -> Command {
   @commands.get(id) else panic("a command is never removed")
