@@ -25,6 +25,7 @@
 6. Every send and resend is recorded, with its counter and who queued it.
 7. Only approved operators who confirmed their address queue commands, and only the antenna's key
    fetches frames or acknowledges them.
+8. The unacknowledged frames are just the commands whose state is `sent`, with the same counters.
 
 ## Other rules
 - The window begins at the oldest unacknowledged frame, so acknowledging a later one frees no room.

@@ -71,15 +71,44 @@ frame overtakes one that was never transmitted. Each send and resend is also log
   window under wraparound. It leaves the other frames alone.
 - It never offers an acknowledged frame again.
 
-**Proved of the stored data:** no route removes a command or alters anything but its state, the
-numbering of frames never restarts once one has been sent, and each send that a fetch is given is
-on record with its counter. This assumes that the library's store works as it says.
+**Proved of a fetch,** in src/uplink.stet and src/antenna.stet:
+- Its frames are in counter order, allowing for the wrap. If one is overdue, or `last_batch` isn't
+  the desk's, every unacknowledged frame comes first. A new batch never has the number that the
+  fetch sent, so repeating a request can't hide a lost reply.
+- New frames are the queued commands with the lowest ids, and take the next counters. A command is
+  only left waiting if the window is full.
+- A canceled or acknowledged command is never sent, and a resent one keeps its counter.
+- Each frame has its command's name and arguments. It gets a new record with its command, its
+  counter and who queued it, and nothing else is recorded.
 
-**Checked on every write:** a command's state only moves forward, a recorded send is of a sent and
-unacknowledged command and names its operator, those records never change, a new command names the
-approved operator or admin who queued it, and only an admin changes who is approved.
+**Proved of acknowledgements,** in the same files: a request acknowledges just the commands that
+are waiting for one of its counters, and its outcome says which counters those were.
 
-**Only tested:** finding the queued commands in order, noticing a lost reply, keeping each command's
-state in step with the window, the replies and the log, enrolment, and who may call each route.
-The tests include a plain model of the spec, simulated crashes and races, and the built server at
-its largest sizes.
+**Proved of every route and job,** in src/state.stet:
+- The window's unacknowledged frames are just the commands whose state is `sent`, with the same
+  counters. So no more commands are `sent` than the window's size.
+- No command is removed, or altered in anything but its state. That only goes from `queued` to
+  `canceled`, or to `sent` and then `acknowledged`.
+- No frame enters the window or has its time of sending renewed without a record. A record is of a
+  sent and unacknowledged command, names its operator, and never changes.
+- The numbering of frames never goes back once one has been sent.
+- Only an admin changes who is approved.
+
+It's also proved that enrolling takes an approved address, that canceling works just on an unsent
+command, and that a withdrawal cancels its operator's queued commands and no others.
+
+**Where the proofs stop.** They assume that the library's store works as it says, and don't rule out
+a request that panics and saves nothing. The window and the commands are proved to agree on a new
+desk and to go on agreeing, and several of the proofs above rest on that, but nothing checks it of
+data that's loaded. The proofs of a fetch and of acknowledgements cover `next_batch` and `apply`, and
+not the lines that call those or write the JSON. They say nothing of what the control machine
+transmits, or of what a restored backup has forgotten.
+
+**Checked on every write, and not proved:** a new command names the approved operator or admin who
+queued it, and an operator has at most 1,000 commands waiting.
+
+**Only tested:** that ids are in the order that commands were queued, what the other routes reply,
+the log, the mailed codes, who may call each route, and that signing in, enrolling and asking for a
+code don't show whether an address is approved or enrolled. How long those take isn't compared. The
+tests include a plain model of the spec, generated requests before and during a pass, simulated
+crashes and races, and the built server at its largest sizes.
