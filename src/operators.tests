@@ -100,3 +100,13 @@ test "approving an operator again changes nothing" {
     expect try_log_in("ann").json_at("is_admin") == "false"
   })
 }
+
+test "withdrawing one spelling of an address leaves another's account alone" {
+  with_server(() => {
+    admin = log_in("admin")
+    desk.approve(admin, "Élise")
+    elise = new_operator(admin, "élise")
+    expect admin.delete("/operators/%C3%89lise@example.edu").status() == 204
+    expect elise.get("/commands").status() == 200
+  })
+}
