@@ -1,5 +1,5 @@
 import tasks
-import server/scenarios { wait }
+import server/scenarios { TestClient, as_user, wait }
 import ./desk {
   Antenna, log_in, mailed_code, new_operator, queue, try_enrol, try_log_in, with_server,
 }
@@ -108,5 +108,70 @@ test "withdrawing one spelling of an address leaves another's account alone" {
     elise = new_operator(admin, "élise")
     expect admin.delete("/operators/%C3%89lise@example.edu").status() == 204
     expect elise.get("/commands").status() == 200
+  })
+}
+
+// Ways to write an address, and the address that each stands for. Those of one `family` differ only
+// in case, so just one of them can have an account. The kelvin sign only looks like a K.
+table Spelling | typed: Str   | address: Str | family: Int {
+  accented     | "élise"      | "élise"      | 0
+  shouted      | "éLISE"      | "élise"      | 0
+  capital      | "Élise"      | "Élise"      | 0
+  plain        | "Kim"        | "kim"        | 1
+  kelvin       | "\u{212a}im" | "\u{212a}im" | 2
+}
+
+type Action = approve | join | withdraw
+
+data Enrolled { client: TestClient, command_id: Text, family: Int }
+
+test "an approval, its account and its queued commands go together, however addresses are spelled" (
+  steps: List<(Action, Spelling)>,
+) {
+  set_time_limit(120s)
+  with_server(() => {
+    admin = log_in("admin")
+    var approved = Set<Text>(), enrolled = Map<Text, Enrolled>()
+    for (action, spelling) in steps {
+      email = "{spelling.address}@example.edu"
+      if action is :withdraw {
+        reply = admin.delete("/operators/{spelling.typed.percent_encode()}@example.edu")
+        expect reply.status() == if approved.has(email) { 204 } else { 404 }
+        _ = approved.swap_remove(email)
+        if enrolled.swap_remove(email) is some(leaver) {
+          expect leaver.client.get("/link").status() == 401
+          expect admin.get("/commands/{leaver.command_id}").text_at("state") == "canceled"
+        }
+      } else {
+        desk.approve(admin, spelling.typed)
+        approved.add(email)
+      }
+
+      if action is :join {
+        wait(12m)  // so that the hourly limit on an address's mail isn't reached
+        reply = try_enrol(spelling.typed, mailed_code(spelling.typed))
+        is_taken = enrolled.any((_, other) => other.family == spelling.family)
+        expect reply.status() == if is_taken { 409 } else { 201 }
+        if not is_taken {
+          client = as_user(spelling.name).with_login(reply)
+          enrolled[email] = Enrolled {
+            client,
+            command_id: queue(client, "PING"),
+            family: spelling.family,
+          }
+        }
+      }
+
+      listed = admin.get("/operators")
+      expect listed.int_at("operators.size") == approved.size
+      for i, address in approved.keys().sorted() {
+        expect listed.text_at("operators.{i}.email") == address
+        expect listed.json_at("operators.{i}.is_enrolled") == "{enrolled.has(address)}"
+      }
+
+      for _, operator in enrolled {
+        expect operator.client.get("/commands/{operator.command_id}").text_at("state") == "queued"
+      }
+    }
   })
 }
