@@ -46,8 +46,9 @@
 - An operator may have 1,000 commands waiting. Commands and their sends are kept for good.
 - Every operator sees every command.
 - Only approved addresses are mailed a code, though any address gets the same reply. A code lasts an
-  hour, and ends when its address enrols or is withdrawn. The case of ASCII letters in an address
-  doesn't matter.
+  hour, and ends when its address enrols or is withdrawn.
+- The case of ASCII letters in an address doesn't matter, but that of others does. So élise@ and
+  Élise@ are approved and withdrawn separately, though only one of them can have an account.
 - Withdrawing an operator removes their account and cancels their unsent commands. Those already
   sent are still resent. An admin can't be withdrawn.
 - There's no password reset. An operator who forgets theirs is withdrawn and approved again, and

@@ -30,6 +30,12 @@ fn approve(caller: Staff<Text>, request: Request, approval: Approval) -> Respons
   })
 }
 
+// `by_name` ignores case in any script, so it may find the account of another approved address.
+fn account_of(accounts: members.Members, address: Str) -> members.Member? {
+  member = try accounts.by_name(address)
+  if member.name.lower_ascii() == address { member } else { none }
+}
+
 // This removes the operator's account too, so if they're approved again, they have to enrol again.
 fn withdraw(caller: Staff<Text>, request: Request, email: http.WithSlashes) -> Response {
   database.write(request, caller, (state, tx) => {
@@ -37,7 +43,7 @@ fn withdraw(caller: Staff<Text>, request: Request, email: http.WithSlashes) -> R
     _ = error.found(state.approved.get(address))
     state.withdraw(address)
     email_codes.end_all(edit tx, address, database)
-    if tx.members.by_name(address) is some(member) {
+    if account_of(tx.members, address) is some(member) {
       members.remove_account(edit tx, member.id, members.as_staff(caller), database)
     }
 
@@ -52,7 +58,7 @@ fn list(_: Staff<Text>, request: Request) -> Operators {
   accounts = database.members()
   database.read(request, state => {
     operators = state.approved.all().to_list().map(((email, approved_at)) => {
-      OperatorView { email, approved_at, is_enrolled: accounts.by_name(email) is not none }
+      OperatorView { email, approved_at, is_enrolled: account_of(accounts, email) is not none }
     })
 
     Operators { operators }
