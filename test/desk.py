@@ -1,0 +1,65 @@
+"""Helpers for the scripts, which run the built server on real sockets and files."""
+import contextlib
+import json
+import os
+import re
+import subprocess
+import time
+import urllib.request
+
+ADMIN = {"email": "admin@example.edu", "password": "a long password"}
+ANN = {"email": "ann@example.edu", "password": "another long password"}
+
+
+def read_log():
+    with open("server.log") as log:
+        return log.read()
+
+
+@contextlib.contextmanager
+def running(**settings):
+    """Starts the server, and kills it afterward."""
+    env = dict(os.environ, ADMIN_EMAIL=ADMIN["email"], ADMIN_PASSWORD=ADMIN["password"],
+               MAIL_FROM="desk@example.edu", SMTP="log", **settings)
+    with open("server.log", "a") as log:
+        server = subprocess.Popen([os.environ["PROGRAM"]], env=env, stdout=subprocess.PIPE, stderr=log)
+    try:
+        assert server.stdout.readline().startswith(b"ready")
+        yield server
+    except BaseException:
+        print(read_log()[-3000:])
+        raise
+    finally:
+        server.kill()
+        server.wait()
+
+
+def call(token, method, path, body=None):
+    headers = {"content-type": "application/json"}
+    if token:
+        headers["authorization"] = f"Bearer {token}"
+    data = None if body is None else json.dumps(body, separators=(",", ":")).encode()
+    request = urllib.request.Request(os.environ["URL"] + path, data, headers, method=method)
+    with urllib.request.urlopen(request, timeout=60) as reply:
+        return json.loads(reply.read() or "null")
+
+
+def mailed_code():
+    for _ in range(300):
+        if found := re.search(r"\b\w{4}-\w{4}-\w{4}\b", read_log().partition("within an hour")[2]):
+            return found[0]
+        time.sleep(0.1)
+    raise AssertionError("no code was mailed")
+
+
+def set_up_team():
+    """Returns the admin's token, the antenna's key and Ann's token."""
+    admin = call(None, "POST", "/login", ADMIN)["token"]
+    key = call(admin, "POST", "/keys", {"label": "mast", "password": ADMIN["password"]})["key"]
+    call(admin, "POST", "/operators", {"email": ANN["email"]})
+    call(None, "POST", "/enrol/code", {"email": ANN["email"]})
+    return admin, key, call(None, "POST", "/enrol", {**ANN, "code": mailed_code()})["token"]
+
+
+def counters(batch):
+    return [frame["counter"] for frame in batch["frames"]]
