@@ -5,6 +5,7 @@ from concurrent.futures import ThreadPoolExecutor
 from desk import ANN, call, counters, read_log, running, set_up_team
 
 WINDOW, QUOTA, FIRST_COUNTER = 256, 1000, 65400
+RESENDS = 20  # The CPU time that a fetch takes varies, so one isn't enough to show that it fits.
 
 # Control characters take six bytes each in JSON, so this is the largest that a command can be.
 LARGEST = {"name": "N" * 100, "arguments": ["\x01" * 1024] * 32}
@@ -30,8 +31,9 @@ with running():
 
 # The window is really on the disk.
 with running() as server:
-    batch = call(key, "POST", "/antenna/fetch", {"last_batch": 0})
-    assert counters(batch) == expected
+    for _ in range(RESENDS):
+        batch = call(key, "POST", "/antenna/fetch", {"last_batch": 0})
+        assert counters(batch) == expected
 
     queue_largest(ann, WINDOW)
     call(admin, "DELETE", "/operators/" + ANN["email"])
@@ -44,4 +46,4 @@ with running() as server:
     server.terminate()
     assert server.wait(30) == 0
     assert read_log().count('frame sent operator="ann@example.edu"') == WINDOW
-    assert read_log().count('frame resent operator="ann@example.edu"') == WINDOW - 1
+    assert read_log().count('frame resent operator="ann@example.edu"') == RESENDS * (WINDOW - 1)
