@@ -5,12 +5,12 @@ import server/http { Request, Response, SignedIn }
 import server/rules
 import server/saved_state
 import server/verbs { Verbs }
-import ./command { Arguments, Command, Send }
+import ./command { Arguments, Command, Send, bulk_cpu }
 import ./state { State, database }
 
 // These take only a key from antenna_keys.stet, and no other route takes one.
 pub fn add_routes(edit router: http.Router<Text>) {
-  router.with(http.Options { caller_kinds: ["team_key"] }, group => {
+  router.with(http.Options { caller_kinds: ["team_key"], cpu: bulk_cpu }, group => {
     group.write("POST /antenna/fetch", fetch)
     group.write("POST /antenna/acknowledge", acknowledge)
   })

@@ -4,6 +4,10 @@ pub type Name = Text where 1 <= it.size <= 100
 pub type Argument = Text where it.size <= 1_024
 pub type Arguments = List<Argument> where it.size <= 32
 
+// The CPU time for a request that handles hundreds of commands. The largest come to 50 MB of JSON,
+// which can take more than a request's usual 250 ms.
+pub const bulk_cpu = 5s
+
 // A command gets its counter when it's first sent, so canceling one leaves no gap in the counters.
 pub type Status = queued | canceled | sent(counter: u16) | acknowledged(counter: u16, at: Moment)
 

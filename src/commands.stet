@@ -4,12 +4,12 @@ import json { Json }
 import server/http { Created, Reply, Request, Response, SignedIn }
 import server/saved_state { Tx }
 import server/verbs { Verbs }
-import ./command { Arguments, Command, Name, Send, Status }
+import ./command { Arguments, Command, Name, Send, Status, bulk_cpu }
 import ./state { admin_role, database }
 
 pub fn add_routes(edit router: http.Router<Text>) {
   router.write("POST /commands", create)
-  router.read("GET /commands", list)
+  router.with(http.Options { cpu: bulk_cpu }, group => group.read("GET /commands", list))
   router.read("GET /commands/:id", show)
   router.read("GET /commands/:id/sends", list_sends)
   router.write("POST /commands/:id/cancel", cancel)

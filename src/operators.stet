@@ -7,12 +7,16 @@ import server/email_codes
 import server/http { Request, Response, Staff }
 import server/members
 import server/verbs { Verbs }
+import ./command { bulk_cpu }
 import ./state { database }
 
 pub fn add_routes(edit router: http.Router<Text>) {
   router.write("POST /operators", approve)
   router.read("GET /operators", list)
-  router.write("DELETE /operators/:email*", withdraw)
+  router.with(
+    http.Options { cpu: bulk_cpu },
+    group => group.write("DELETE /operators/:email*", withdraw),
+  )
 }
 
 type Email = Text
