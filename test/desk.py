@@ -44,21 +44,26 @@ def call(token, method, path, body=None):
         return json.loads(reply.read() or "null")
 
 
-def mailed_code():
+def mailed_code(email):
+    since = len(read_log())
+    call(None, "POST", "/enrol/code", {"email": email})
     for _ in range(300):
-        if found := re.search(r"\b\w{4}-\w{4}-\w{4}\b", read_log().partition("within an hour")[2]):
+        if found := re.search(r"\b\w{4}-\w{4}-\w{4}\b", read_log()[since:].partition("within an hour")[2]):
             return found[0]
         time.sleep(0.1)
     raise AssertionError("no code was mailed")
+
+
+def new_operator(admin, email):
+    call(admin, "POST", "/operators", {"email": email})
+    return call(None, "POST", "/enrol", {**ANN, "email": email, "code": mailed_code(email)})["token"]
 
 
 def set_up_team():
     """Returns the admin's token, the antenna's key and Ann's token."""
     admin = call(None, "POST", "/login", ADMIN)["token"]
     key = call(admin, "POST", "/keys", {"label": "mast", "password": ADMIN["password"]})["key"]
-    call(admin, "POST", "/operators", {"email": ANN["email"]})
-    call(None, "POST", "/enrol/code", {"email": ANN["email"]})
-    return admin, key, call(None, "POST", "/enrol", {**ANN, "code": mailed_code()})["token"]
+    return admin, key, new_operator(admin, ANN["email"])
 
 
 def counters(batch):

@@ -1,12 +1,13 @@
 #!/usr/bin/env python3
-"""Gives the built server a history that's larger than its memory, and then runs a pass."""
+"""Has the built server save more of each thing that it keeps than its memory could hold."""
 from concurrent.futures import ThreadPoolExecutor
 
-from desk import ANN, call, counters, running, set_up_team
+from desk import ANN, call, counters, new_operator, running, set_up_team
 
-MEMORY = "256M"
 COMMAND = {"name": "UPLOAD", "arguments": ["a" * 1024] * 32}
 CANCELED, WAITING = 9000, 1000  # These come to 320 MB.
+WINDOW, FETCHES = 256, 800  # Each record has its operator's address, so these come to 70 MB.
+LONG_ADDRESS = "a" * 64 + "@" + ("b" * 60 + ".") * 3 + "edu"
 
 
 def queue(_):
@@ -17,16 +18,31 @@ def queue_and_cancel(number):
     return call(ann, "POST", f"/commands/{queue(number)}/cancel", {})["id"]
 
 
-with running(STET_MEMORY=MEMORY), ThreadPoolExecutor(4) as pool:
+def fetch():
+    return counters(call(key, "POST", "/antenna/fetch", {"last_batch": 0}))
+
+
+# Sends.
+with running(STET_MEMORY="64M"):
     admin, key, ann = set_up_team()
+    call(admin, "PATCH", "/link", {"window_size": WINDOW})
+    operator = new_operator(admin, LONG_ADDRESS)
+    pings = [call(operator, "POST", "/commands", {"name": "PING"})["id"] for _ in range(WINDOW)]
+    for _ in range(FETCHES):
+        assert fetch() == list(range(WINDOW))
+    call(key, "POST", "/antenna/acknowledge", {"counters": fetch()})
+
+# Commands, and then the largest withdrawal.
+with running(STET_MEMORY="256M"), ThreadPoolExecutor(4) as pool:
     call(admin, "POST", "/commands", {"name": "PING"})
     canceled = list(pool.map(queue_and_cancel, range(CANCELED)))
     waiting = list(pool.map(queue, range(WAITING)))
     call(admin, "DELETE", "/operators/" + ANN["email"])
 
-with running(STET_MEMORY=MEMORY):
-    assert counters(call(key, "POST", "/antenna/fetch", {"last_batch": 0})) == [0]
-    assert call(key, "POST", "/antenna/acknowledge", {"counters": [0]})["applied"] == [0]
+with running(STET_MEMORY="64M"):
+    assert fetch() == [WINDOW]
+    assert call(key, "POST", "/antenna/acknowledge", {"counters": [WINDOW]})["applied"] == [WINDOW]
+    assert call(admin, "GET", f"/commands/{pings[0]}/sends")["sends"][0]["operator"] == LONG_ADDRESS
     for command_id in (canceled[0], waiting[-1]):
         shown = call(admin, "GET", f"/commands/{command_id}")
         assert (shown["state"], shown["arguments"]) == ("canceled", COMMAND["arguments"])
