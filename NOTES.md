@@ -25,7 +25,9 @@
 6. Every send and resend is recorded, with its counter and who queued it.
 7. Only approved operators who confirmed their address queue commands, and only the antenna's key
    fetches frames or acknowledges them.
-8. The unacknowledged frames are just the commands whose state is `sent`, with the same counters.
+8. The unacknowledged frames are just the commands whose state is `sent`, with the same counters,
+   and the queue is just those whose state is `queued`.
+9. However long the history of commands and sends grows, it doesn't fill the memory.
 
 ## Other rules
 - The window begins at the oldest unacknowledged frame, so acknowledging a later one frees no room.

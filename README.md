@@ -18,6 +18,10 @@ window. NOTES.md has the open questions and the finer rules.
 | `SMTP`, `SMTP_LOGIN` | The mail relay's `host:port`, and `user:password@host` if it needs a login. `SMTP=log` prints mail instead, for trying it out |
 | `HOST`, `PORT`, `DATA` | Where it listens and keeps its data: 127.0.0.1, 8080 and data/ by default |
 
+Give it 512 MB of memory, which is enough for the largest requests. Commands and sends are kept on
+disk. Back up data/ before upgrading from a release that kept them in memory, since that release
+can't open the data afterward.
+
 The admin logs in, approves an operator and creates the antenna's key. `$ADMIN` and `$ANN` stand for
 the `token` in a reply, `$KEY` for the `key`, and `$CODE` for the mailed code.
 
@@ -87,6 +91,7 @@ are waiting for one of its counters, and its outcome says which counters those w
 **Proved of every route and job,** in src/state.stet:
 - The window's unacknowledged frames are just the commands whose state is `sent`, with the same
   counters. So no more commands are `sent` than the window's size.
+- The queue has just the commands whose state is `queued`.
 - No command is removed, or altered in anything but its state. That only goes from `queued` to
   `canceled`, or to `sent` and then `acknowledged`.
 - No frame enters the window or has its time of sending renewed without a record. A record is of a
@@ -98,9 +103,9 @@ It's also proved that enrolling takes an approved address, that canceling works 
 command, and that a withdrawal cancels its operator's queued commands and no others.
 
 **Where the proofs stop.** They assume that the library's store works as it says, and don't rule out
-a request that panics and saves nothing. The window and the commands are proved to agree on a new
-desk and to go on agreeing, and several of the proofs above rest on that, but nothing checks it of
-data that's loaded. The proofs of a fetch and of acknowledgements cover `next_batch` and `apply`, and
+a request that panics and saves nothing. The window, the queue and the commands are proved to agree
+on a new desk and to go on agreeing, and several of the proofs above rest on that, but nothing checks
+it of data that's loaded. The proofs of a fetch and of acknowledgements cover `next_batch` and `apply`, and
 not the lines that call those or write the JSON. They say nothing of what the control machine
 transmits, or of what a restored backup has forgotten.
 

@@ -65,7 +65,7 @@ fn create(caller: SignedIn<Text>, request: Request, new: NewCommand) -> Response
     }
 
     id = tx.new_id()
-    state.commands.insert(id, command)
+    state.enqueue(id, command)
     Created(view(id, command)).respond()
   })
 }

@@ -8,7 +8,9 @@ import server/config
 import server/http
 import server/mail
 import server/members
+import server/rules
 import server/saved_state
+import server/saved_state_disk
 import ./accounts
 import ./antenna
 import ./antenna_keys
@@ -47,7 +49,8 @@ fn main() {
   // Check the settings first, since opening the data may upgrade it, and that can't be undone.
   http_config.validate(host)
   options = saved_state.Options { members: members.Options { names: :confirmed_emails } }
-  with saved_state.Store = database.open(options) {
+  with saved_state.Store = saved_state_disk.open(database, options) {
+    database.change(rules.no_caller(), (state, _) => state.fill_queue())
     members.add_admin_from_env("ADMIN_EMAIL", "ADMIN_PASSWORD", database, role: admin_role)
     cores.each(config.core_count(port), _ => {
       relay = mail_relay()

@@ -75,12 +75,7 @@ test "the desk agrees with the model, across the wrap" (
     match step {
       :add(count) => for _ in 0..count {
         id = desk.commands.size().zero_pad(6)
-        desk.commands.insert(id, Command {
-          name: "PING",
-          arguments: [],
-          operator: id,
-          queued_at: now,
-        })
+        desk.enqueue(id, Command { name: "PING", arguments: [], operator: id, queued_at: now })
 
         model.waiting.push(id)
       }

@@ -8,16 +8,10 @@ import ./window { Frame, Serial, Window }
 
 pub const admin_role = 1
 
-// These find only the commands that are still queued: all of them, or one operator's.
-pub data CommandIndexes { waiting: store.Index<Bool>, waiting_for: store.Index<Text> }
+pub data QueueIndexes { operator: store.Index<Text> }
 
-pub CommandIndexes is store.Indexes<Text, Command> {
-  fn add_keys(edit self, _id: Text, command: Command) {
-    if command.status is :queued {
-      @waiting.add(true)
-      @waiting_for.add(command.operator)
-    }
-  }
+pub QueueIndexes is store.Indexes<Text, Text> {
+  fn add_keys(edit self, _id: Text, operator: Text) { @operator.add(operator) }
 }
 
 pub data SendIndexes { command: store.Index<Text> }
@@ -26,15 +20,21 @@ pub SendIndexes is store.Indexes<(Int, Serial), Send> {
   fn add_keys(edit self, _key: (Int, Serial), send: Send) { @command.add(send.command_id) }
 }
 
+// Commands and sends are kept for good, so they're on disk. In memory they would in the end leave
+// no room for a fetch.
 pub type State {
   // When each address was approved. The addresses are in lower case.
   pub approved: store.Table<Text, Moment> = store.Table(),
 
   // The ids come from `tx.new_id()`, so commands are in the order that they were queued.
-  pub commands: store.Table<Text, Command, store.InMemory, CommandIndexes> = store.Table(),
+  pub readonly commands: store.Table<Text, Command, store.OnDisk> = store.Table(),
+
+  // The ids of the commands that are still queued, each with who queued it.
+  queue: store.Table<Text, Text, store.InMemory, QueueIndexes> = store.Table(),
+  is_queue_filled: Bool = false,
 
   // Every send and resend in the order that they went out, which is by batch and then by serial.
-  pub readonly sends: store.Table<(Int, Serial), Send, store.InMemory, SendIndexes> = store.Table(),
+  pub readonly sends: store.Table<(Int, Serial), Send, store.OnDisk, SendIndexes> = store.Table(),
 
   pub window: Window = Window(),
 
@@ -60,10 +60,25 @@ pub fn State.command_of(self, id: Str) -> Command {
 
 pub spec fn State.status_of(self, id: Text) -> Status? { @commands.row(id)?.status }
 
-// The window's unacknowledged frames are just the commands whose state is `sent`, with the same
-// counters, and there are none before the first batch. `State.rules` proves that this stays true.
+spec fn State.waiting_for(self, id: Text) -> Text? {
+  if @commands.row(id) is some(command) and command.status is :queued {
+    command.operator
+  } else {
+    none
+  }
+}
+
+// The queue has just the commands whose state is `queued`.
+pub spec fn State.has_true_queue(self) -> Bool {
+  every id: Text { @queue.row(id) == @waiting_for(id) }
+}
+
+// The queue is true, the window's unacknowledged frames are just the commands whose state is
+// `sent`, with the same counters, and there are none before the first batch. `State.rules` proves
+// that this stays true.
 pub spec fn State.is_in_step(self) -> Bool {
-  (@last_batch > 0 or @window.pending.is_empty())
+  @has_true_queue()
+    and (@last_batch > 0 or @window.pending.is_empty())
     and every frame in @window.pending { @status_of(frame.command_id) == :sent(frame.counter()) }
     and every id: Text {
       if @status_of(id) is some(:sent(_)) {
@@ -83,7 +98,43 @@ pub proof fn sent_commands_fit_window(state: State, ids: [Text]) {
   pigeonhole(ids, id => id, state.window.pending.map(frame => frame.command_id))
 }
 
+pub fn State.enqueue(edit self, id: Str, take command: Command) {
+  require command.status is :queued
+
+  @queue.insert(id, command.operator)
+  @commands.insert(id, command)
+}
+
+// Data from a release that had no `queue` has queued commands that aren't in it yet.
+pub fn State.fill_queue(edit self) {
+  spec was = old self
+  claim if was.has_true_queue() { @has_true_queue() }
+  claim if not was.is_queue_filled and every id: Text { was.queue.row(id) is none } {
+    @has_true_queue()
+  }
+
+  if @is_queue_filled { return }
+  ids = @commands.all().keys()
+  for done, id in ids {
+    invariant every other: Text {
+      @queue.row(other)
+        == if ids[..done].has(other) and @waiting_for(other) is not none {
+          @waiting_for(other)
+        } else {
+          was.queue.row(other)
+        }
+    }
+
+    command = @command_of(id)
+    if command.status is :queued { @queue.put(id, command.operator) }
+  }
+
+  @is_queue_filled = true
+}
+
+// A command never becomes queued again, so this takes it out of the queue.
 fn State.set_status(edit self, id: Str, status: Status) {
+  @queue.remove(id)
   if not @commands.update(id, command => { command.status = status }) {
     panic("a command is never removed")
   }
@@ -103,26 +154,26 @@ pub fn State.cancel(edit self, id: Str) -> Bool {
   true
 }
 
-spec fn State.is_queued_by(self, id: Text, email: Str) -> Bool {
-  @commands.row(id) is some(command) and command.status is :queued and command.operator == email
-}
-
 // Withdraws an address's approval, and cancels its commands that haven't been sent. Those that have
 // are still resent, since the spacecraft expects their counters.
 pub fn State.withdraw(edit self, email: Str) {
   spec was = old self
   claim @approved.row(email) is none and @approved.differs_only_at(was.approved, email)
-  claim every id: Text {
-    @status_of(id) == if was.is_queued_by(id, email) { :canceled } else { was.status_of(id) }
+  claim if was.has_true_queue() {
+    @has_true_queue() and every id: Text {
+      @status_of(id) == if was.waiting_for(id) == email { :canceled } else { was.status_of(id) }
+    }
   }
 
   @approved.remove(email)
-  ids = @commands.all_with_key(it => it.waiting_for, email).keys()
-  prove every id: Text { ids.has(id) == was.is_queued_by(id, email) }
+  ids = @queue.all_with_key(it => it.operator, email).keys()
+  prove every id: Text { ids.has(id) == (was.queue.row(id) == email) }
   for done, id in ids {
     invariant every other: Text {
       @status_of(other) == if ids[..done].has(other) { :canceled } else { was.status_of(other) }
     }
+
+    invariant if was.has_true_queue() { @has_true_queue() }
 
     @set_status(id, :canceled)
   }
@@ -151,7 +202,7 @@ pub State is saved_state.Stored {
 
   fn rules(before: State, after: State, edit tx: Tx) {
     // A new table won't compile until it's listed here.
-    State { approved, commands, sends, window: _, last_batch: _ } = after
+    State { approved, commands, queue, is_queue_filled: _, sends, window: _, last_batch: _ } = after
 
     is_admin = tx.role >= admin_role
     by_admin = approved.all_changes(before.approved, (_, _, _) => is_admin)
@@ -181,7 +232,7 @@ pub State is saved_state.Stored {
     is_within_quota = commands.all_new_values(
       before.commands,
       command => command.operator,
-      operator => commands.count_by(it => it.waiting_for, operator) <= 1_000,
+      operator => queue.count_by(it => it.operator, operator) <= 1_000,
     )
 
     tx.guard_rule(

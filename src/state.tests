@@ -13,9 +13,9 @@ const ping = Command {
 // and "sent" has gone out once, with counter 0.
 fn broken_rule(make_edit: fn(edit State)) -> Text? {
   var before = State {}
-  before.commands.insert("sent", ping)
+  before.enqueue("sent", ping)
   _ = before.send_frames(0, Moment.epoch())
-  before.commands.insert("a", ping)
+  before.enqueue("a", ping)
   var after = copy before, tx = saved_state.fake_tx("stranger", Moment.epoch())
   make_edit(edit after)
   saved_state.run_rules(before, after, edit tx)
@@ -109,4 +109,16 @@ test "once a frame has been sent, the counters never go back" {
   rule = "once a frame has been sent, the counters never go back"
   expect broken_rule(state => { state.window = Window() }) == rule
   expect broken_rule(state => { state.last_batch = 0 }) == rule
+}
+
+test "the queue is filled from data that was saved without one" {
+  var state = State {}
+  for id in ["a", "b", "c", "d"] { state.enqueue(id, Command { ..ping, operator: id }) }
+  state.window = Window(size: 1)
+  _ = state.send_frames(0, Moment.epoch())
+  _ = state.cancel("c")
+
+  state.queue = store.Table()
+  state.fill_queue()
+  expect state.queue.all().to_list() == [("b", "b"), ("d", "d")]
 }

@@ -4,18 +4,18 @@ part of state
 // Returns the ids of up to `count` queued commands, from the front of the queue.
 fn State.oldest_queued(self, count: Int) -> List<Text> {
   claim result.size <= max(count, 0)
-  claim every id in result { @status_of(id) == :queued }
+  claim every id in result { @queue.row(id) is not none }
   claim every j in 0..result.size {
     every i in 0..j { result[i] < result[j] }
   }
 
   claim every id: Text {
-    if @status_of(id) == :queued and not result.has(id) {
+    if @queue.row(id) is not none and not result.has(id) {
       result.size >= count and every taken in result { taken < id }
     }
   }
 
-  @commands.all_with_key(it => it.waiting, true).limit(count).keys()
+  @queue.all().limit(count).keys()
 }
 
 // Records the next batch as sent, and returns it. `batch_seen` is the last that reached the
@@ -69,17 +69,17 @@ pub fn State.send_frames(edit self, batch_seen: Int, now: Moment) -> List<Send> 
     @window.pending[i] == if first == 0 { Frame { ..frame, sent_at: now } } else { frame }
   }
 
-  // The new frames take the next counters. Their commands were queued, and are now sent.
+  // The new frames take the next counters. Their commands were in the queue, and are now sent.
   claim every i in kept..@window.pending.size {
     frame = @window.pending[i]
     frame.serial == was.window.next_serial + i - kept
       and frame.sent_at == now
-      and was.status_of(frame.command_id) == :queued
+      and was.queue.row(frame.command_id) is not none
       and @status_of(frame.command_id) == :sent(frame.counter())
   }
 
   claim every id: Text {
-    @commands.row(id) == was.commands.row(id)
+    (@commands.row(id) == was.commands.row(id) and @queue.row(id) == was.queue.row(id))
       or any i in kept..@window.pending.size { @window.pending[i].command_id == id }
   }
 
@@ -91,7 +91,7 @@ pub fn State.send_frames(edit self, batch_seen: Int, now: Moment) -> List<Send> 
   }
 
   claim every id: Text {
-    if @status_of(id) == :queued {
+    if was.has_true_queue() and @status_of(id) == :queued {
       @window.pending.first()?.serial == @window.next_serial - @window.size
         and every i in kept..@window.pending.size { @window.pending[i].command_id < id }
     }
@@ -164,9 +164,11 @@ pub fn State.send_frames(edit self, batch_seen: Int, now: Moment) -> List<Send> 
     }
 
     invariant every id: Text {
-      @commands.row(id) == was.commands.row(id)
+      (@commands.row(id) == was.commands.row(id) and @queue.row(id) == was.queue.row(id))
         or any i in 0..done { frames[i].serial >= first_new and frames[i].command_id == id }
     }
+
+    invariant if was.has_true_queue() { @has_true_queue() }
 
     (command_id, counter) = (frame.command_id, frame.counter())
     is_resend = frame.serial < first_new
@@ -208,7 +210,7 @@ pub fn State.acknowledge(edit self, counter: u16, now: Moment) -> Bool {
     }
   }
 
-  claim identical(self, State { ..was, window: @window, commands: @commands })
+  claim identical(self, State { ..was, window: @window, commands: @commands, queue: @queue })
   claim @window.size == was.window.size and @window.resend_after == was.window.resend_after
   claim @window.next_serial == was.window.next_serial
   claim if was.is_in_step() { @is_in_step() and @has_applied([counter], was, now) }

@@ -5,7 +5,7 @@ from concurrent.futures import ThreadPoolExecutor
 from desk import ANN, call, counters, new_operator, running, set_up_team
 
 COMMAND = {"name": "UPLOAD", "arguments": ["a" * 1024] * 32}
-CANCELED, WAITING = 9000, 1000  # These come to 320 MB.
+CANCELED, WAITING = 4000, 1000  # These come to 160 MB.
 WINDOW, FETCHES = 256, 800  # Each record has its operator's address, so these come to 70 MB.
 LONG_ADDRESS = "a" * 64 + "@" + ("b" * 60 + ".") * 3 + "edu"
 
@@ -32,11 +32,14 @@ with running(STET_MEMORY="64M"):
         assert fetch() == list(range(WINDOW))
     call(key, "POST", "/antenna/acknowledge", {"counters": fetch()})
 
-# Commands, and then the largest withdrawal.
-with running(STET_MEMORY="256M"), ThreadPoolExecutor(4) as pool:
+# Commands.
+with running(STET_MEMORY="128M"), ThreadPoolExecutor(4) as pool:
     call(admin, "POST", "/commands", {"name": "PING"})
     canceled = list(pool.map(queue_and_cancel, range(CANCELED)))
     waiting = list(pool.map(queue, range(WAITING)))
+
+# The largest withdrawal needs what README.md asks for, however short the history is.
+with running(STET_MEMORY="512M"):
     call(admin, "DELETE", "/operators/" + ANN["email"])
 
 with running(STET_MEMORY="64M"):

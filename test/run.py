@@ -5,6 +5,7 @@ from concurrent.futures import ThreadPoolExecutor
 from desk import ANN, call, counters, read_log, running, set_up_team
 
 WINDOW, QUOTA, FIRST_COUNTER = 256, 1000, 65400
+MEMORY = "512M"  # what README.md asks for
 RESENDS = 20  # The CPU time that a fetch takes varies, so one isn't enough to show that it fits.
 
 # Control characters take six bytes each in JSON, so this is the largest that a command can be.
@@ -16,7 +17,7 @@ def queue_largest(operator, count):
         list(pool.map(lambda _: call(operator, "POST", "/commands", LARGEST)["id"], range(count)))
 
 
-with running():
+with running(STET_MEMORY=MEMORY):
     admin, key, ann = set_up_team()
     call(admin, "PATCH", "/link", {"window_size": WINDOW, "first_counter": FIRST_COUNTER})
     queue_largest(ann, QUOTA)
@@ -30,7 +31,7 @@ with running():
     del expected[1]
 
 # The window is really on the disk.
-with running() as server:
+with running(STET_MEMORY=MEMORY) as server:
     for _ in range(RESENDS):
         batch = call(key, "POST", "/antenna/fetch", {"last_batch": 0})
         assert counters(batch) == expected
