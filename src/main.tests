@@ -79,3 +79,12 @@ test "during a pass, no sequence of requests breaks a rule" (seed: request_searc
   set_time_limit(120s)
   request_search.run(with_wrapping_server, seed, name => set_up_with_newcomer(name, :during_pass))
 }
+
+test "a bad setting stops the server before it touches its data" {
+  bad = each("SMTP=", "SMTP=nonsense", "SMTP_LOGIN=nonsense", "MAIL_FROM=nonsense", "PORT=nonsense")
+  settings = ["MAIL_FROM=desk@example.edu", "SMTP=127.0.0.1:587"]
+  scenarios.run(main, autostart: false, settings: settings, () => {
+    expect scenarios.run_command(bad).exit_code != 0
+    expect scenarios.count_files_containing("") == 0
+  })
+}
