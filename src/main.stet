@@ -48,6 +48,7 @@ fn main() {
 
   // Check the settings first, since opening the data may upgrade it, and that can't be undone.
   http_config.validate(host)
+  _ = mail_relay()  // Each core makes its own below.
   options = saved_state.Options { members: members.Options { names: :confirmed_emails } }
   with saved_state.Store = saved_state_disk.open(database, options) {
     database.change(rules.no_caller(), (state, _) => state.fill_queue())
