@@ -11,8 +11,15 @@
   is sent, since reusing counters could let an old acknowledgement apply to a new command.
 - **What should happen after the desk is restored from a backup?** Here it carries on from the
   backup, knowing nothing of what was sent or acknowledged since. So it can send such a frame again,
-  or give its counter to another command, and the counter can't be moved forward by hand.
+  or give its counter to another command, and the counter can't be moved forward by hand. It also
+  sends commands that were canceled since, and lets withdrawn operators back in, all with no warning.
+  It could instead refuse a fetch whose `last_batch` is ahead of its own, until an admin has checked.
 - **Who approves an operator?** Here an admin approves an address, before its owner enrols.
+- **Should an admin be removable?** Here one never is, and no password can be changed. So a leaked
+  admin's password commands the spacecraft for good. A setting could name an admin to remove.
+- **How much history should be kept?** Here all of it, and only waiting commands count toward an
+  operator's limit. So a runaway script could fill the disk, and fetches are refused until there's
+  room. A daily limit, or removing old commands, would prevent that.
 
 ## What must always hold
 1. No more than the window's size of frames are ever unacknowledged at once.
@@ -23,8 +30,8 @@
 5. A command that I queued is never lost or altered. Unless it's canceled before it's sent, it's
    offered until it's acknowledged.
 6. Every send and resend is recorded, with its counter and who queued it.
-7. Only approved operators who confirmed their address queue commands, and only the antenna's key
-   fetches frames or acknowledges them.
+7. Only admins, and approved operators who confirmed their address, queue commands. Only the
+   antenna's key fetches frames or acknowledges them.
 8. The unacknowledged frames are just the commands whose state is `sent`, with the same counters,
    and the queue is just those whose state is `queued`.
 9. However long the history of commands and sends grows, it doesn't fill the memory.
@@ -36,7 +43,8 @@
 - A fetch whose `last_batch` isn't the desk's, whether lower or higher, gets every unacknowledged
   frame. A new batch never gets the number that the fetch sent, so a number may be skipped.
 - The desk has no schedule of passes. Unacknowledged frames wait for the next fetch, however late.
-- If the clock is set back to before a frame's last send, the frame counts as overdue.
+- If the clock is set back to before a frame's last send, the frame counts as overdue. But a running
+  desk waits out a step of up to a minute, which delays resends by that much.
 - A fetch ignores the `idempotency-key` header, so it never replays frames that have since been
   acknowledged.
 - An acknowledgement that's outside the window, or a repeat, is ignored. A counter that isn't from 0
@@ -49,6 +57,9 @@
 - Every operator sees every command.
 - Only approved addresses are mailed a code, though any address gets the same reply. A code lasts an
   hour, and ends when its address enrols or is withdrawn.
+- An address gets five codes at once, and then one every 12 minutes. Requests from before its
+  approval count too, and one that's over the limit gets the usual reply and no mail.
+- A session lasts 30 days.
 - The case of ASCII letters in an address doesn't matter, but that of others does. So élise@ and
   Élise@ are approved and withdrawn separately, though only one of them can have an account.
 - Withdrawing an operator removes their account and cancels their unsent commands. Those already

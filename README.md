@@ -15,7 +15,7 @@ window. NOTES.md has the open questions and the finer rules.
 |-|-|
 | `ADMIN_EMAIL`, `ADMIN_PASSWORD` | Adds an admin, the first time that this address is given |
 | `MAIL_FROM` | The address that codes are mailed from |
-| `SMTP`, `SMTP_LOGIN` | The mail relay's `host:port`, and `user:password@host` if it needs a login. `SMTP=log` prints mail instead, for trying it out |
+| `SMTP`, `SMTP_LOGIN` | The mail relay's `host:port`, and `user:password@host` if it needs a login. It has to offer TLS. `SMTP=log` prints mail instead, for trying it out |
 | `HOST`, `PORT`, `DATA` | Where it listens and keeps its data: 127.0.0.1, 8080 and data/ by default |
 
 Give it 512 MB of memory, which is enough for the largest requests. Commands and sends are kept on
@@ -104,16 +104,17 @@ command, and that a withdrawal cancels its operator's queued commands and no oth
 
 **Where the proofs stop.** They assume that the library's store works as it says, and don't rule out
 a request that panics and saves nothing. The window, the queue and the commands are proved to agree
-on a new desk and to go on agreeing, and several of the proofs above rest on that, but nothing checks
-it of data that's loaded. The proofs of a fetch and of acknowledgements cover `next_batch` and `apply`, and
-not the lines that call those or write the JSON. They say nothing of what the control machine
-transmits, or of what a restored backup has forgotten.
+on a new desk and to go on agreeing, and several of the proofs above rest on that, but nothing
+checks it of data that's loaded. The proofs of a fetch and of acknowledgements cover `next_batch`
+and `apply`, and not the lines that call those or write the JSON. They say nothing of what the
+control machine transmits, or of what a restored backup has forgotten.
 
 **Checked on every write, and not proved:** a new command names the approved operator or admin who
 queued it, and an operator has at most 1,000 commands waiting.
 
 **Only tested:** that ids are in the order that commands were queued, what the other routes reply,
-the log, the mailed codes, who may call each route, and that signing in, enrolling and asking for a
-code don't show whether an address is approved or enrolled. How long those take isn't compared. The
-tests include a plain model of the spec, generated requests before and during a pass, simulated
-crashes and races, and the built server at its largest sizes.
+the log, the mailed codes, who may call each route, that a withdrawal removes the right account, and
+that signing in, enrolling and asking for a code don't show whether an address is approved or
+enrolled. How long those take isn't compared. The tests include a plain model of the spec, generated
+requests before and during a pass, simulated crashes and races, and the built server at its largest
+sizes and with a history that's larger than its memory.
