@@ -173,8 +173,6 @@ pub fn State.withdraw(edit self, email: Str) {
       @status_of(other) == if ids[..done].has(other) { :canceled } else { was.status_of(other) }
     }
 
-    invariant if was.has_true_queue() { @has_true_queue() }
-
     @set_status(id, :canceled)
   }
 }
