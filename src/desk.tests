@@ -1,8 +1,9 @@
 // Helpers for the scenes, which run the real server on a simulated network, disk and clock.
+import io
 import json
 import server/scenarios {
   Reply, TestClient, anonymous, as_user, becomes_true, checkpoint, last_as_reply,
-  mail_relay_address,
+  mail_relay_address, send_sigterm, start,
 }
 import ./main
 
@@ -14,6 +15,32 @@ pub fn with_server(scene: fn()) {
     "SMTP={mail_relay_address("smtp")}",
   ]
   scenarios.run(main.main, settings: settings, scene)
+}
+
+fn data_files() -> List<Text> {
+  entries = io.walk("data", enter: _ => true)
+  entries.filter(entry => entry.stat.kind is :file).map(file => "data/{file.name}")
+}
+
+pub data Backup { files: List<(Text, List<u8>)> }
+
+// These two stop the server, copy its files, and start it again.
+pub fn back_up() -> Backup {
+  send_sigterm()
+  backup = Backup {
+    files: data_files()
+      .map(path => (path, scenarios.read_file_bytes(path) else panic("it was just listed"))),
+  }
+
+  start([])
+  backup
+}
+
+pub fn restore(backup: Backup) {
+  send_sigterm()
+  for path in data_files() { scenarios.remove_file(path) }
+  for (path, contents) in backup.files { scenarios.write_file(path, contents) }
+  start([])
 }
 
 pub fn try_log_in(name: Str) -> Reply {
