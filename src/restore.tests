@@ -1,6 +1,6 @@
 // What the desk does once it has been restored from a backup, and knows less than the antenna.
-import server/scenarios
-import ./desk { Antenna, back_up, log_in, queue, restore, with_server }
+import server/scenarios { TestClient, checkpoint, power_loss, start, wait }
+import ./desk { Antenna, back_up, counters_in, log_in, queue, restore, with_server }
 
 with scenarios
 
@@ -18,5 +18,63 @@ test "a restored desk doesn't repeat a command that was acknowledged after the b
     expect refusal.status() == 409 and refusal.contains("halted")
     expect admin.get("/commands/{id}").text_at("state") == "queued"
     expect admin.get("/commands/{id}/sends").int_at("sends.size") == 0
+  })
+}
+
+// `fetch_unsure` is a fetch by a machine that doesn't know its last batch.
+type Step = add | fetch | fetch_unsure | lose_reply | acknowledge | pause | restart
+
+// `desk_batch` is the batch number in the desk's latest reply, as far as its data goes back.
+data Pass { antenna: Antenna, heard: List<Int> = [], desk_batch: Int = 0, is_behind: Bool = false }
+
+fn Pass.play(edit self, admin: TestClient, steps: [Step]) {
+  for step in steps {
+    match step {
+      :add => _ = queue(admin, "PING")
+      :fetch | :fetch_unsure | :lose_reply => {
+        var machine = copy @antenna
+        if step is :fetch_unsure { machine.last_batch = 0 }
+        if machine.last_batch > @desk_batch { @is_behind = true }
+
+        since = checkpoint()
+        reply = machine.fetch()
+        expect reply.status() == if @is_behind { 409 } else { 200 }
+        if @is_behind {
+          expect not since.was_logged("info: frame")
+          continue
+        }
+
+        @desk_batch = machine.last_batch
+        if step is not :lose_reply {
+          @antenna = machine
+          @heard = counters_in(reply)
+        }
+      }
+      :acknowledge => expect @antenna.acknowledge(@heard).status() == 200
+      :pause => wait(30s)
+      :restart => {
+        power_loss()
+        start([])
+      }
+    }
+  }
+}
+
+test "a desk sends nothing once it's shown to be behind, and until then refuses no fetch" (
+  kept: List<Step>,
+  forgotten: List<Step>,
+  later: List<Step>,
+) {
+  set_time_limit(120s)
+  with_server(() => {
+    admin = log_in("admin")
+    var pass = Pass { antenna: Antenna(admin) }
+    pass.play(admin, kept)
+    (backup, backup_batch) = (back_up(), pass.desk_batch)
+    pass.play(admin, [Step.add, :fetch] + forgotten)
+
+    restore(backup)
+    pass.desk_batch = backup_batch
+    pass.play(admin, later + [Step.add, :fetch, :fetch_unsure])
   })
 }

@@ -21,6 +21,9 @@ fn State.oldest_queued(self, count: Int) -> List<Text> {
 // Records the next batch as sent, and returns it. `batch_seen` is the last that reached the
 // antenna.
 pub fn State.send_frames(edit self, batch_seen: Int, now: Moment) -> List<Send> {
+  // A desk that has forgotten a batch can't tell what the spacecraft already has.
+  proved require batch_seen <= @last_batch
+
   spec was = old self
   spec kept = was.window.pending.size
   spec is_late = any frame in was.window.pending {
