@@ -9,11 +9,6 @@
   holds up the queue once the window has filled behind it.
 - **Can the spacecraft's counter be reset?** Here the first counter can be set only before any frame
   is sent, since reusing counters could let an old acknowledgement apply to a new command.
-- **What should happen after the desk is restored from a backup?** Here it carries on from the
-  backup, knowing nothing of what was sent or acknowledged since. So it can send such a frame again,
-  or give its counter to another command, and the counter can't be moved forward by hand. It also
-  sends commands that were canceled since, and lets withdrawn operators back in, all with no warning.
-  It could instead refuse a fetch whose `last_batch` is ahead of its own, until an admin has checked.
 - **Who approves an operator?** Here an admin approves an address, before its owner enrols.
 - **Should an admin be removable?** Here one never is, and no password can be changed. So a leaked
   admin's password commands the spacecraft for good. A setting could name an admin to remove.
@@ -35,13 +30,16 @@
 8. The unacknowledged frames are just the commands whose state is `sent`, with the same counters,
    and the queue is just those whose state is `queued`.
 9. However long the history of commands and sends grows, it doesn't fill the memory.
+10. Once a fetch shows that the desk is behind, nothing goes out until an admin resets the link.
 
 ## Other rules
 - The window begins at the oldest unacknowledged frame, so acknowledging a later one frees no room.
 - When one frame is overdue, all unacknowledged frames are resent, even those that aren't yet due.
 - A frame counts as sent once a fetch has been given it, even if that reply is lost.
-- A fetch whose `last_batch` isn't the desk's, whether lower or higher, gets every unacknowledged
-  frame. A new batch never gets the number that the fetch sent, so a number may be skipped.
+- A fetch whose `last_batch` is below the desk's gets every unacknowledged frame. One that's above
+  halts the link. One that's more than 1,000,000,000 above gets 400, even during a halt.
+- A halt is logged once, as it begins. If it can't be saved, that fetch gets a 5xx and no frames, and
+  the link halts when the control machine repeats it.
 - The desk has no schedule of passes. Unacknowledged frames wait for the next fetch, however late.
 - If the clock is set back to before a frame's last send, the frame counts as overdue. But a running
   desk waits out a step of up to a minute, which delays resends by that much.

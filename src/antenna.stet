@@ -1,4 +1,5 @@
 // The routes that the antenna's control machine calls during a pass.
+import error
 import json { Json }
 import logging
 import server/http { Request, Response, SignedIn }
@@ -17,8 +18,11 @@ pub fn add_routes(edit router: http.Router<Text>) {
 }
 
 // `last_batch` is the `batch` of the last reply that the machine transmitted, or 0 if it doesn't
-// know. It's how the desk learns that a reply was lost.
+// know. It's how the desk learns that a reply was lost, or that it has itself been restored.
 data Fetch is Json { last_batch: Int }
+
+// How far a fetch's `last_batch` may be above the desk's.
+const max_batches_ahead = 1_000_000_000
 
 data FrameView is Json {
   counter: u16,
@@ -36,11 +40,28 @@ data Batch is Json { batch: Int, frames: List<FrameView> }
 fn fetch(caller: SignedIn<Text>, wanted: Fetch) -> Batch {
   // Nothing goes out until it has been saved.
   claim if succeeds {
-    any saved_state.Database<State>.change<Batch>(_, _) returned saved { saved == result }
+    any saved_state.Database<State>.change<Batch?>(_, _) returned saved { saved == some(result) }
   }
 
-  reply =
-    database.change(rules.caller(caller), (state, tx) => next_batch(edit state, wanted, tx.now))
+  batch = database.change(rules.caller(caller), (state, tx) => {
+    if wanted.last_batch > state.last_batch + max_batches_ahead {
+      fail error.bad_request("last_batch is too far ahead of the desk's.")
+    }
+
+    was_halted = state.is_halted()
+    next = next_batch(edit state, wanted, tx.now)
+    if next is none { tx.allow_when_full() }
+    if next is none and not was_halted {
+      tx.log_after_commit(
+        "link halted last_batch={wanted.last_batch} desk_batch={state.last_batch}"
+      )
+    }
+
+    next
+  })
+
+  // Failing inside the change would undo the halt.
+  reply = batch else fail error.conflict("An admin has to reset the link.", code: "halted")
   for frame in reply.frames {
     logging.log(
       :info,
@@ -53,26 +74,44 @@ fn fetch(caller: SignedIn<Text>, wanted: Fetch) -> Batch {
   reply
 }
 
-fn next_batch(edit state: State, wanted: Fetch, now: Moment) -> Batch {
+// Returns none if the link is halted.
+fn next_batch(edit state: State, wanted: Fetch, now: Moment) -> Batch? {
+  spec was = old state
+
+  // A fetch that's ahead of the desk halts the link. It gets nothing, and nor does any later one.
+  claim state.is_halted() == (was.is_halted() or wanted.last_batch > was.last_batch)
+  claim (result is none) == state.is_halted()
+  claim if result is none { State.send_frames never called }
+
   // The reply has just what was recorded as sent, in the same order.
-  claim State.send_frames.calls.size == 1 and result.batch == state.last_batch
-  claim any State.send_frames(_, seen, at) returned sends {
-    seen == wanted.last_batch
-      and at == now
-      and result.frames.size == sends.size
-      and every i, frame in result.frames {
-        Send { counter, command_id, operator, is_resend, .. } = sends[i]
-        (frame.counter, frame.command_id, frame.operator, frame.is_resend)
-          == (counter, command_id, operator, is_resend)
-      }
+  claim if result is some(reply) {
+    State.send_frames.calls.size == 1 and reply.batch == state.last_batch
+  }
+
+  claim if result is some(reply) {
+    any State.send_frames(_, seen, at) returned sends {
+      seen == wanted.last_batch
+        and at == now
+        and reply.frames.size == sends.size
+        and every i, frame in reply.frames {
+          Send { counter, command_id, operator, is_resend, .. } = sends[i]
+          (frame.counter, frame.command_id, frame.operator, frame.is_resend)
+            == (counter, command_id, operator, is_resend)
+        }
+    }
   }
 
   // The spacecraft is told what the operator queued, and nothing else.
-  claim every frame in result.frames {
-    state.commands.row(frame.command_id) is some(command)
-      and (frame.name, frame.arguments, frame.operator)
-        == (command.name, command.arguments, command.operator)
+  claim if result is some(reply) {
+    every frame in reply.frames {
+      state.commands.row(frame.command_id) is some(command)
+        and (frame.name, frame.arguments, frame.operator)
+          == (command.name, command.arguments, command.operator)
+    }
   }
+
+  state.halt_if_behind(wanted.last_batch)
+  if state.is_halted() { return none }
 
   frames = state.send_frames(wanted.last_batch, now).map(send => {
     Send { counter, command_id, operator, is_resend, .. } = send

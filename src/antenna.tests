@@ -57,27 +57,13 @@ test "after a lost reply, its frames go out again ahead of the new ones" {
   })
 }
 
-// After the desk is restored from a backup, the machine remembers a batch that the desk doesn't.
-test "a fetch whose last batch is ahead of the desk's gets every unacknowledged frame" {
-  with_server(() => {
-    admin = log_in("admin")
-    var antenna = Antenna(admin)
-    _ = queue(admin, "FIRST")
-    expect antenna.counters() == [0] and antenna.last_batch == 1
-
-    _ = queue(admin, "SECOND")
-    antenna.last_batch = each(2, 40, Int.max_value())
-    expect antenna.counters() == [0, 1] and antenna.counters() == []
-  })
-}
-
-test "a lost reply is still noticed as the desk's batches catch up with the machine's" {
+test "any number of lost replies in a row are noticed" {
   with_server(() => {
     admin = log_in("admin")
     machine = Antenna(admin).client
     for lost in 0..5 {
       _ = queue(admin, "PING")
-      batch = machine.post("/antenna/fetch", `{"last_batch":3}`)
+      batch = machine.post("/antenna/fetch", `{"last_batch":0}`)
       expect counters_in(batch) == List.filled_by(lost + 1, counter => counter)
     }
   })

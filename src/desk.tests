@@ -102,8 +102,12 @@ pub fn Antenna.new(admin: TestClient) -> Antenna {
   Antenna { client: key_client(new_key(admin, "mast")) }
 }
 
+pub fn Antenna.fetch_after(self, last_batch: Int) -> Reply {
+  @client.post("/antenna/fetch", json.object().put("last_batch", last_batch).finish())
+}
+
 pub fn Antenna.fetch(edit self) -> Reply {
-  reply = @client.post("/antenna/fetch", json.object().put("last_batch", @last_batch).finish())
+  reply = @fetch_after(@last_batch)
   if reply.end is :status(200) { @last_batch = reply.int_at("batch") }
   reply
 }

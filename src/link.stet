@@ -3,7 +3,7 @@ import error
 import json { Json }
 import server/http { Request, Response, SignedIn, Staff }
 import server/verbs { Verbs }
-import ./state { database }
+import ./state { State, database }
 import ./window { Window, WindowSize }
 
 pub fn add_routes(edit router: http.Router<Text>) {
@@ -16,18 +16,21 @@ data LinkView is Json {
   resend_after_seconds: Int,
   next_counter: u16,
   unacknowledged: List<u16>,
+  is_halted: Bool,
 }
 
-fn view(current: Window) -> LinkView {
+fn view(state: State) -> LinkView {
+  current = state.window
   LinkView {
     window_size: current.size,
     resend_after_seconds: current.resend_after.seconds(),
     next_counter: window.counter_of(current.next_serial),
     unacknowledged: current.pending.map(frame => frame.counter()),
+    is_halted: state.is_halted(),
   }
 }
 
-fn show(_: SignedIn<Text>) -> LinkView { view(database.state().window) }
+fn show(_: SignedIn<Text>) -> LinkView { view(database.state()) }
 
 type ResendSeconds = Int where 1 <= it <= 86_400
 
@@ -54,6 +57,6 @@ fn configure(caller: Staff<Text>, request: Request, changes: Changes) -> Respons
       fail error.conflict("The unacknowledged frames wouldn't fit.", code: "window_in_use")
     }
 
-    http.json_of(200, view(state.window))
+    http.json_of(200, view(state))
   })
 }

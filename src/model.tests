@@ -12,6 +12,7 @@ data Model {
   waiting: List<Text> = [],
   rows: List<Row> = [],
   now: Int = 0,
+  is_halted: Bool = false,
 }
 
 fn Model.counter(self, row: Int) -> Int { (@first_counter + row) % 65_536 }
@@ -56,7 +57,7 @@ type Step =
   | cancel_oldest
   | fetch
   | lose_reply
-  | run_ahead(Few)  // The antenna remembers a later batch, as if the desk had been restored.
+  | run_ahead(Few)  // A fetch names a later batch, as if the desk had been restored.
   | acknowledge(Near)
   | pause(Few)
   | resize(Few)
@@ -83,6 +84,10 @@ test "the desk agrees with the model, across the wrap" (
         expect desk.cancel(model.waiting.remove(0))
       }
       :fetch | :lose_reply => {
+        desk.halt_if_behind(batch_seen)
+        expect desk.is_halted() == model.is_halted
+        if model.is_halted { continue }
+
         sends = desk.send_frames(batch_seen, now)
         expect sends.map(send => (Int(send.counter), send.command_id, send.is_resend))
           == model.fetch(was_reply_lost)
@@ -95,7 +100,8 @@ test "the desk agrees with the model, across the wrap" (
       }
       :run_ahead(batches) => {
         batch_seen = desk.last_batch + batches
-        was_reply_lost = true
+        desk.halt_if_behind(batch_seen)
+        model.is_halted = true
       }
       :acknowledge(distance) => {
         counter = model.counter(model.window_start() + distance)

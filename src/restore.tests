@@ -1,8 +1,10 @@
 // What the desk does once it has been restored from a backup, and knows less than the antenna.
-import server/scenarios { TestClient, checkpoint, power_loss, start, wait }
+import server/scenarios { Reply, TestClient, checkpoint, power_loss, start, wait }
 import ./desk { Antenna, back_up, counters_in, log_in, queue, restore, with_server }
 
 with scenarios
+
+fn is_halt(reply: Reply) -> Bool { reply.status() == 409 and reply.text_at("error") == "halted" }
 
 test "a restored desk doesn't repeat a command that was acknowledged after the backup" {
   with_server(() => {
@@ -14,10 +16,46 @@ test "a restored desk doesn't repeat a command that was acknowledged after the b
     expect antenna.acknowledge([0]).json_at("applied") == "[0]"
 
     restore(backup)
-    refusal = antenna.fetch()
-    expect refusal.status() == 409 and refusal.contains("halted")
+    since = checkpoint()
+    expect is_halt(antenna.fetch()) and is_halt(antenna.fetch_after(0))
+    power_loss()
+    start([])
+    expect is_halt(antenna.fetch_after(0)) and admin.get("/link").json_at("is_halted") == "true"
+    expect since.log_lines().count(line => line.contains("link halted")) == 1
+    expect since.was_logged("link halted last_batch=1 desk_batch=0")
     expect admin.get("/commands/{id}").text_at("state") == "queued"
     expect admin.get("/commands/{id}/sends").int_at("sends.size") == 0
+  })
+}
+
+test "a fetch that's over a billion batches ahead is refused, and changes nothing" {
+  with_server(() => {
+    admin = log_in("admin")
+    var antenna = Antenna(admin)
+    _ = queue(admin, "PING")
+    expect antenna.counters() == [0] and antenna.last_batch == 1
+
+    too_high = each(1_000_000_002, Int.max_value())
+    expect antenna.fetch_after(too_high).status() == 400
+    expect admin.get("/link").json_at("is_halted") == "false"
+    expect counters_in(antenna.fetch_after(Int.min_value())) == [0]
+
+    expect is_halt(antenna.fetch_after(1_000_000_002))
+    expect antenna.fetch_after(Int.max_value()).status() == 400
+  })
+}
+
+test "the other routes work while the link is halted" {
+  with_server(() => {
+    admin = log_in("admin")
+    var antenna = Antenna(admin)
+    _ = queue(admin, "SENT")
+    expect antenna.counters() == [0] and is_halt(antenna.fetch_after(2))
+
+    expect antenna.acknowledge([0]).json_at("applied") == "[0]"
+    expect admin.post("/commands/{queue(admin, "PING")}/cancel", "").status() == 200
+    expect admin.patch("/link", `{"window_size":2}`).json_at("is_halted") == "true"
+    expect is_halt(antenna.fetch())
   })
 }
 

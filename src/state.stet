@@ -40,6 +40,10 @@ pub type State {
 
   // A batch is the frames of one fetch. Each that isn't empty gets a higher number, from 1.
   pub readonly last_batch: Size = 0,
+
+  // The highest batch that a fetch has named and the desk doesn't know of, as after a restore from
+  // a backup. The link is halted while there is one.
+  pub readonly forgotten_batch: Size? = none,
 }
 
 pub State is store.Tables
@@ -53,6 +57,8 @@ pub fn State.is_approved(self, email: Str) -> Bool {
 
   @approved.has(email.lower_ascii())
 }
+
+pub fn State.is_halted(self) -> Bool { @forgotten_batch is not none }
 
 pub fn State.command_of(self, id: Str) -> Command {
   @commands.get(id) else panic("a command is never removed")
@@ -200,7 +206,16 @@ pub State is saved_state.Stored {
 
   fn rules(before: State, after: State, edit tx: Tx) {
     // A new table won't compile until it's listed here.
-    State { approved, commands, queue, is_queue_filled: _, sends, window: _, last_batch: _ } = after
+    State {
+      approved,
+      commands,
+      queue,
+      is_queue_filled: _,
+      sends,
+      window: _,
+      last_batch: _,
+      forgotten_batch: _,
+    } = after
 
     is_admin = tx.role >= admin_role
     by_admin = approved.all_changes(before.approved, (_, _, _) => is_admin)
@@ -251,6 +266,15 @@ pub State is saved_state.Stored {
     kept_counting =
       tx.keeps_rule("once a frame has been sent, the counters never go back", keeps_counting)
     proved require kept_counting
+
+    stays_halted = after.is_halted() or not before.is_halted()
+    kept_halted = tx.keeps_rule("a halt lasts", stays_halted)
+    proved require kept_halted
+
+    is_running = not before.is_halted() and not after.is_halted()
+    heeds_halt = sends.all_changes(before.sends, (_, _, _) => is_running)
+    kept_quiet = tx.keeps_rule("nothing is sent while the link is halted", heeds_halt)
+    proved require kept_quiet
 
     is_true_record = sends.all_changes(before.sends, (_, was, now) => {
       was is none

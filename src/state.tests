@@ -11,11 +11,12 @@ const ping = Command {
 
 // Returns the rule that this edit breaks, starting from a State in which command "a" is queued,
 // and "sent" has gone out once, with counter 0.
-fn broken_rule(make_edit: fn(edit State)) -> Text? {
+fn broken_rule(is_halted: Bool = false, make_edit: fn(edit State)) -> Text? {
   var before = State {}
   before.enqueue("sent", ping)
   _ = before.send_frames(0, Moment.epoch())
   before.enqueue("a", ping)
+  if is_halted { before.halt_if_behind(2) }
   var after = copy before, tx = saved_state.fake_tx("stranger", Moment.epoch())
   make_edit(edit after)
   saved_state.run_rules(before, after, edit tx)
@@ -109,6 +110,22 @@ test "once a frame has been sent, the counters never go back" {
   rule = "once a frame has been sent, the counters never go back"
   expect broken_rule(state => { state.window = Window() }) == rule
   expect broken_rule(state => { state.last_batch = 0 }) == rule
+}
+
+test "a halt lasts" {
+  expect broken_rule(is_halted: true, state => state.halt_if_behind(3)) is none
+  expect broken_rule(is_halted: true, state => { state.forgotten_batch = none }) == "a halt lasts"
+}
+
+test "nothing is sent while the link is halted" {
+  was_halted = each(false, true)
+  broken = broken_rule(is_halted: was_halted, state => {
+    state.forgotten_batch = none
+    _ = state.send_frames(1, Moment.epoch())
+    state.halt_if_behind(3)
+  })
+
+  expect broken == "nothing is sent while the link is halted"
 }
 
 test "the queue is filled from data that was saved without one" {

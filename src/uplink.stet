@@ -18,11 +18,24 @@ fn State.oldest_queued(self, count: Int) -> List<Text> {
   @queue.all().limit(count).keys()
 }
 
+// Halts the link if the antenna has seen a batch that the desk doesn't know of.
+pub fn State.halt_if_behind(edit self, batch_seen: Int) {
+  spec was = old self
+  claim identical(self, State { ..was, forgotten_batch: @forgotten_batch })
+  claim if batch_seen > was.last_batch {
+    @forgotten_batch == max(batch_seen, was.forgotten_batch else 0)
+  } else {
+    @forgotten_batch == was.forgotten_batch
+  }
+
+  if batch_seen > @last_batch { @forgotten_batch = max(batch_seen, @forgotten_batch else 0) }
+}
+
 // Records the next batch as sent, and returns it. `batch_seen` is the last that reached the
 // antenna.
 pub fn State.send_frames(edit self, batch_seen: Int, now: Moment) -> List<Send> {
   // A desk that has forgotten a batch can't tell what the spacecraft already has.
-  proved require batch_seen <= @last_batch
+  proved require batch_seen <= @last_batch and not @is_halted()
 
   spec was = old self
   spec kept = was.window.pending.size
@@ -31,9 +44,8 @@ pub fn State.send_frames(edit self, batch_seen: Int, now: Moment) -> List<Send> 
   }
 
   spec first = if batch_seen != was.last_batch or is_late { 0 } else { kept }
-  spec following = was.last_batch + if batch_seen == was.last_batch + 1 { 2 } else { 1 }
 
-  claim @last_batch == if result.is_empty() { was.last_batch } else { following }
+  claim @last_batch == if result.is_empty() { was.last_batch } else { was.last_batch + 1 }
 
   // If this reply is lost, the same request can't be mistaken for one that has seen it.
   claim result.is_empty() or @last_batch != batch_seen
@@ -130,10 +142,7 @@ pub fn State.send_frames(edit self, batch_seen: Int, now: Moment) -> List<Send> 
   first_new = @window.next_serial
   waiting = @oldest_queued(@window.room())
   frames = @window.offer(waiting, now, missed_last_offer: batch_seen != @last_batch)
-  if not frames.is_empty() {
-    // After a restore from a backup, the antenna may already have the next number.
-    @last_batch += if batch_seen == @last_batch + 1 { 2 } else { 1 }
-  }
+  if not frames.is_empty() { @last_batch += 1 }
 
   var batch = List<Send>()
   for done, frame in frames {
