@@ -1,29 +1,17 @@
 # Notes
 
 ## Open questions for the owner
-- **Does an acknowledgement cover earlier frames too?** The spec doesn't say. Here it covers only
-  the frame that it names, since guessing otherwise could show a lost command as received. If the
-  spacecraft acknowledges cumulatively, the control machine posts each counter that's covered.
-- **Should the desk ever give up on a frame?** Here it never does, because the spacecraft would be
-  left with a gap in its counters. A frame that's never acknowledged is offered on every pass, and
-  holds up the queue once the window has filled behind it.
-- **Can the spacecraft's counter be reset?** Here the first counter can be set only before any frame
-  is sent, since reusing counters could let an old acknowledgement apply to a new command.
-- **Who approves an operator?** Here an admin approves an address, before its owner enrols.
-- **Should an admin be removable?** Here one never is, and no password can be changed. So a leaked
-  admin's password commands the spacecraft for good. A setting could name an admin to remove.
-- **How much history should be kept?** Here all of it, and only waiting commands count toward an
-  operator's limit. So a runaway script could fill the disk, and fetches are refused until there's
-  room. A daily limit, or removing old commands, would prevent that.
+None.
 
 ## What must always hold
 1. No more than the window's size of frames are ever unacknowledged at once.
-2. No frame goes out ahead of one with a lower counter, and a resent frame keeps its counter.
+2. Between resets, no frame goes out ahead of one with a lower counter. A resent frame keeps its
+   counter.
 3. An acknowledgement applies only to the frame that it names inside the current window, with
    counters wrapping modulo 65536.
 4. An acknowledged frame is never sent again.
 5. A command that I queued is never lost or altered. Unless it's canceled before it's sent, it's
-   offered until it's acknowledged.
+   offered until it's acknowledged or abandoned. That goes for one from before an upgrade too.
 6. Every send and resend is recorded, with its counter and who queued it.
 7. Only admins, and approved operators who confirmed their address, queue commands. Only the
    antenna's key fetches frames or acknowledges them.
@@ -31,8 +19,13 @@
    and the queue is just those whose state is `queued`.
 9. However long the history of commands and sends grows, it doesn't fill the memory.
 10. Once a fetch shows that the desk is behind, nothing goes out until an admin resets the link.
+11. Only an admin's reset abandons a command or breaks the sequence of counters, and an abandoned
+    command is never sent again.
+12. A removed admin's account can never be used again.
 
 ## Other rules
+- An acknowledgement covers only the frame that it names. If the spacecraft acknowledges
+  cumulatively, the control machine posts each counter that's covered.
 - The window begins at the oldest unacknowledged frame, so acknowledging a later one frees no room.
 - When one frame is overdue, all unacknowledged frames are resent, even those that aren't yet due.
 - A frame counts as sent once a fetch has been given it, even if that reply is lost.
@@ -40,6 +33,9 @@
   halts the link. One that's more than 1,000,000,000 above gets 400, even during a halt.
 - A halt is logged once, as it begins. If it can't be saved, that fetch gets a 5xx and no frames, and
   the link halts when the control machine repeats it.
+- `first_counter` can be set only while the batch number is 0, so not once a frame has been sent or
+  a reset has ended a halt.
+- A reset that repeats an `idempotency-key` isn't done again.
 - The desk has no schedule of passes. Unacknowledged frames wait for the next fetch, however late.
 - If the clock is set back to before a frame's last send, the frame counts as overdue. But a running
   desk waits out a step of up to a minute, which delays resends by that much.
@@ -61,7 +57,9 @@
 - The case of ASCII letters in an address doesn't matter, but that of others does. So élise@ and
   Élise@ are approved and withdrawn separately, though only one of them can have an account.
 - Withdrawing an operator removes their account and cancels their unsent commands. Those already
-  sent are still resent. An admin can't be withdrawn.
+  sent are still resent. An admin can't be withdrawn, only removed by `REMOVE_ADMIN`.
+- `ADMIN_EMAIL` never adds a removed admin's address again. If the address is approved, its owner
+  can still enrol with a mailed code, which makes a new account that's only an operator's.
 - There's no password reset. An operator who forgets theirs is withdrawn and approved again, and
   enrols with a new code.
 - The antenna's keys work until they're revoked, and only on the antenna's routes.
