@@ -9,12 +9,17 @@ pub type Arguments = List<Argument> where it.size <= 32
 pub const bulk_cpu = 5s
 
 // A command gets its counter when it's first sent, so canceling one leaves no gap in the counters.
-pub type Status = queued | canceled | sent(counter: u16) | acknowledged(counter: u16, at: Moment)
+pub type Status =
+  | queued
+  | canceled
+  | sent(counter: u16)
+  | acknowledged(counter: u16, at: Moment)
+  | abandoned(counter: u16)
 
 pub fn Status.counter(self) -> u16? {
   match self {
     :queued | :canceled => none
-    :sent(counter) | :acknowledged(counter, _) => counter
+    :sent(counter) | :acknowledged(counter, _) | :abandoned(counter) => counter
   }
 }
 

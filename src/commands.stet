@@ -33,6 +33,7 @@ table state_name(status: Status) -> Literal {
   :canceled           => "canceled"
   :sent(_)            => "sent"
   :acknowledged(_, _) => "acknowledged"
+  :abandoned(_)       => "abandoned"
 }
 
 fn view(id: Str, command: Command) -> CommandView {
@@ -49,7 +50,7 @@ fn view(id: Str, command: Command) -> CommandView {
   }
 }
 
-fn caller_email(tx: Tx) -> Text {
+pub fn caller_email(tx: Tx) -> Text {
   tx.members.get(tx.user_id)?.name else panic("the store has checked the caller's session")
 }
 

@@ -84,6 +84,10 @@ pub fn queue(operator: TestClient, name: Str) -> Text {
   operator.post("/commands", json.object().put("name", name).finish()).text_at("id")
 }
 
+pub fn reset_link(admin: TestClient, next_counter: Int) -> Reply {
+  admin.post("/link/reset", json.object().put("next_counter", next_counter).finish())
+}
+
 pub fn new_key(admin: TestClient, label: Str) -> Reply {
   admin.post(
     "/keys",
@@ -114,6 +118,16 @@ pub fn Antenna.fetch(edit self) -> Reply {
 
 pub fn counters_in(batch: Reply) -> List<Int> {
   List.filled_by(batch.int_at("frames.size"), i => batch.int_at("frames.{i}.counter"))
+}
+
+// Shows a batch as in "2: A 0 resent, B 1".
+pub fn summary(batch: Reply) -> Text {
+  frames = List.filled_by(batch.int_at("frames.size"), i => {
+    again = if batch.json_at("frames.{i}.is_resend") == "true" { " resent" } else { "" }
+    "{batch.text_at("frames.{i}.name")} {batch.int_at("frames.{i}.counter")}{again}"
+  })
+
+  "{batch.int_at("batch")}: {frames.join(", ")}"
 }
 
 pub fn Antenna.counters(edit self) -> List<Int> { counters_in(@fetch()) }

@@ -1,14 +1,18 @@
-// The routes for the link's settings, and for seeing what's in the window.
+// The routes for the link's settings, for seeing what's in the window, and for resetting it.
 import error
+import format
 import json { Json }
 import server/http { Request, Response, SignedIn, Staff }
 import server/verbs { Verbs }
+import ./command { bulk_cpu }
+import ./commands { caller_email }
 import ./state { State, database }
 import ./window { Window, WindowSize }
 
 pub fn add_routes(edit router: http.Router<Text>) {
   router.read("GET /link", show)
   router.write("PATCH /link", configure)
+  router.with(http.Options { cpu: bulk_cpu }, group => group.write("POST /link/reset", reset))
 }
 
 data LinkView is Json {
@@ -58,5 +62,21 @@ fn configure(caller: Staff<Text>, request: Request, changes: Changes) -> Respons
     }
 
     http.json_of(200, view(state))
+  })
+}
+
+data Reset is Json { next_counter: u16 }
+data ResetView is Json { link: format.Flat<LinkView>, abandoned: List<Text> }
+
+fn reset(caller: Staff<Text>, request: Request, wanted: Reset) -> Response {
+  database.write(request, caller, (state, tx) => {
+    (admin, old_counter) = (caller_email(tx), window.counter_of(state.window.next_serial))
+    abandoned = state.reset(wanted.next_counter)
+    tx.log_after_commit(
+      "link reset admin={admin} old_next_counter={old_counter} next_counter={wanted.next_counter}"
+    )
+
+    for id in abandoned { tx.log_after_commit("command abandoned command={id}") }
+    http.json_of(200, ResetView { link: format.Flat(view(state)), abandoned })
   })
 }

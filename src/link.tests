@@ -1,5 +1,6 @@
-import server/scenarios { power_loss, start, wait }
-import ./desk { Antenna, log_in, queue, with_server }
+import json
+import server/scenarios { checkpoint, power_loss, start, wait }
+import ./desk { Antenna, log_in, new_operator, queue, reset_link, summary, with_server }
 
 with scenarios
 
@@ -40,5 +41,77 @@ test "the window can't shrink past its frames, and the counters can't be restart
 
     expect admin.patch("/link", `{"resend_after_seconds":86400}`).status() == 200
     expect admin.patch("/link", `{"resend_after_seconds":86401}`).status() == 400
+  })
+}
+
+test "a reset abandons the sent commands, and the queued ones take counters from its number" {
+  with_server(() => {
+    admin = log_in("admin")
+    antenna = Antenna(admin)
+    _ = admin.patch("/link", `{"window_size":3,"first_counter":65535,"resend_after_seconds":99}`)
+    [a, b, c, _, e] = ["A", "B", "C", "D", "E"].map(name => queue(admin, name)) else panic("five")
+    expect summary(antenna.fetch_after(0)) == "1: A 65535, B 0, C 1"
+    _ = antenna.acknowledge([0])
+
+    since = checkpoint()
+    reply = reset_link(admin, 0)
+    expect reply.json_at("abandoned") == json.encode([a, c])
+    expect reply.int_at("window_size") == 3 and reply.int_at("resend_after_seconds") == 99
+    expect since.was_logged(
+      `link reset admin="admin@example.edu" old_next_counter=2 next_counter=0`
+    )
+    expect since.log_lines().filter_map(line => line.cut_text("command abandoned ").1)
+      == ["command={a}", "command={c}"]
+
+    power_loss()
+    start([])
+    expect antenna.acknowledge([65_535, 1]).json_at("ignored") == "[65535,1]"
+    expect summary(antenna.fetch_after(0)) == "2: D 0, E 1"
+    expect antenna.acknowledge([1]).json_at("applied") == "[1]"
+
+    for id in [b, e] {
+      expect admin.get("/commands/{id}").text_at("state") == "acknowledged"
+    }
+
+    shown = admin.get("/commands/{c}")
+    expect shown.text_at("state") == "abandoned" and shown.int_at("counter") == 1
+    expect admin.get("/commands/{c}/sends").int_at("sends.size") == 1
+    refusal = admin.post("/commands/{a}/cancel", "")
+    expect refusal.status() == 409 and refusal.text_at("error") == "already_sent"
+  })
+}
+
+test "a reset takes an admin, and a counter from 0 to 65535" {
+  with_server(() => {
+    admin = log_in("admin")
+    expect reset_link(new_operator(admin, "ann"), 1).status() == 403
+    expect reset_link(Antenna(admin).client, 1).status() == 401
+    for body in [
+      `{"next_counter":65536}`,
+      `{"next_counter":-1}`,
+      `{"next_counter":null}`,
+      "\{}",
+      "",
+    ] {
+      expect admin.post("/link/reset", body).status() == 400
+    }
+
+    expect admin.get("/link").int_at("next_counter") == 0
+    expect reset_link(admin, 65_535).int_at("next_counter") == 65_535
+  })
+}
+
+test "a reset that's retried with its idempotency key doesn't abandon later commands" {
+  with_server(() => {
+    admin = log_in("admin")
+    var antenna = Antenna(admin)
+    repeater = admin.with_header("idempotency-key", "k")
+    first = reset_link(repeater, 7)
+    id = queue(admin, "PING")
+    expect antenna.counters() == [7]
+
+    since = checkpoint()
+    expect reset_link(repeater, 7).body == first.body and not since.was_logged("link reset")
+    expect admin.get("/commands/{id}").text_at("state") == "sent"
   })
 }

@@ -35,7 +35,7 @@ fn set_up_team(name: Str, stage: Stage) -> Customer {
   Customer {
     people: [operator, antenna.client],
     staff: [admin],
-    staff_only: ["/operators/*", "/keys/*", "PATCH /link"],
+    staff_only: ["/operators/*", "/keys/*", "PATCH /link", "POST /link/reset"],
     refused: [
       (leaver, "/* except /enrol/* /login /healthz"),
       (operator, "/antenna/*"),

@@ -1,6 +1,8 @@
 // What the desk does once it has been restored from a backup, and knows less than the antenna.
 import server/scenarios { Reply, TestClient, checkpoint, power_loss, start, wait }
-import ./desk { Antenna, back_up, counters_in, log_in, queue, restore, with_server }
+import ./desk {
+  Antenna, back_up, counters_in, log_in, queue, reset_link, restore, summary, with_server,
+}
 
 with scenarios
 
@@ -25,6 +27,17 @@ test "a restored desk doesn't repeat a command that was acknowledged after the b
     expect since.was_logged("link halted last_batch=1 desk_batch=0")
     expect admin.get("/commands/{id}").text_at("state") == "queued"
     expect admin.get("/commands/{id}/sends").int_at("sends.size") == 0
+
+    expect admin.post("/commands/{id}/cancel", "").status() == 200
+    next = queue(admin, "B")
+    link = `"window_size":8,"resend_after_seconds":30,"next_counter":1,"unacknowledged":[]`
+    expect reset_link(admin, 1).body == "\{{link},\"is_halted\":false,\"abandoned\":[]}"
+    expect summary(antenna.fetch_after(1)) == "2: B 1"
+    expect summary(antenna.fetch_after(1)) == "3: B 1 resent"
+
+    expect is_halt(antenna.fetch_after(4))
+    expect antenna.acknowledge([1]).json_at("applied") == "[1]"
+    expect admin.get("/commands/{next}").text_at("state") == "acknowledged"
   })
 }
 
@@ -42,6 +55,26 @@ test "a fetch that's over a billion batches ahead is refused, and changes nothin
 
     expect is_halt(antenna.fetch_after(1_000_000_002))
     expect antenna.fetch_after(Int.max_value()).status() == 400
+  })
+}
+
+test "a reset raises the batch number to the highest that was refused as halted" {
+  with_server(() => {
+    admin = log_in("admin")
+    antenna = Antenna(admin)
+    expect antenna.fetch_after(1_000_000_001).status() == 400
+    expect admin.get("/link").json_at("is_halted") == "false"
+    for batch in [5, 1_000_000_000, 7] {
+      expect is_halt(antenna.fetch_after(batch))
+      expect antenna.fetch_after(1_000_000_001).status() == 400
+    }
+
+    power_loss()
+    start([])
+    expect reset_link(admin, 0).status() == 200
+    expect admin.patch("/link", `{"first_counter":9}`).status() == 409
+    _ = queue(admin, "A")
+    expect summary(antenna.fetch_after(7)) == "1000000001: A 0"
   })
 }
 

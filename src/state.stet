@@ -44,6 +44,9 @@ pub type State {
   // The highest batch that a fetch has named and the desk doesn't know of, as after a restore from
   // a backup. The link is halted while there is one.
   pub readonly forgotten_batch: Size? = none,
+
+  // How many times the link has been reset. It's how the rules tell that a change is a reset.
+  resets: Size = 0,
 }
 
 pub State is store.Tables
@@ -155,7 +158,7 @@ pub fn State.cancel(edit self, id: Str) -> Bool {
     identical(self, old self)
   }
 
-  if @command_of(id).status is :sent(_) | :acknowledged(_, _) { return false }
+  if @command_of(id).status is not (:queued | :canceled) { return false }
   @set_status(id, :canceled)
   true
 }
@@ -196,7 +199,7 @@ fn may_follow(earlier: Status, later: Status) -> Bool {
   earlier == later or match later {
     :queued => false
     :canceled | :sent(_) => earlier is :queued
-    :acknowledged(counter, _) => earlier == :sent(counter)
+    :acknowledged(counter, _) | :abandoned(counter) => earlier == :sent(counter)
   }
 }
 
@@ -215,6 +218,7 @@ pub State is saved_state.Stored {
       window: _,
       last_batch: _,
       forgotten_batch: _,
+      resets,
     } = after
 
     is_admin = tx.role >= admin_role
@@ -267,8 +271,12 @@ pub State is saved_state.Stored {
       tx.keeps_rule("once a frame has been sent, the counters never go back", keeps_counting)
     proved require kept_counting
 
-    stays_halted = after.is_halted() or not before.is_halted()
-    kept_halted = tx.keeps_rule("a halt lasts", stays_halted)
+    is_reset = resets != before.resets
+    kept_reset = tx.keeps_rule("only an admin resets the link", is_admin or not is_reset)
+    proved require kept_reset
+
+    stays_halted = is_reset or after.is_halted() or not before.is_halted()
+    kept_halted = tx.keeps_rule("only a reset ends a halt", stays_halted)
     proved require kept_halted
 
     is_running = not before.is_halted() and not after.is_halted()

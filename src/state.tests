@@ -65,7 +65,7 @@ test "a command's state only moves forward, and its counter stays" {
     == "a command's state only moves forward, and its counter stays"
 }
 
-test "the only steps are canceling, sending, and acknowledging the counter that was sent" {
+test "the only steps are canceling, sending, and acknowledging or abandoning the counter that was sent" {
   now = Moment.epoch()
   statuses = [
     Status.queued,
@@ -74,8 +74,10 @@ test "the only steps are canceling, sending, and acknowledging the counter that 
     :sent(1),
     :acknowledged(0, now),
     :acknowledged(1, now),
+    :abandoned(0),
+    :abandoned(1),
   ]
-  steps = [(0, 1), (0, 2), (0, 3), (2, 4), (3, 5)]
+  steps = [(0, 1), (0, 2), (0, 3), (2, 4), (3, 5), (2, 6), (3, 7)]
   for from, earlier in statuses {
     for to, later in statuses {
       expect may_follow(earlier, later) == (from == to or steps.has((from, to)))
@@ -112,9 +114,14 @@ test "once a frame has been sent, the counters never go back" {
   expect broken_rule(state => { state.last_batch = 0 }) == rule
 }
 
-test "a halt lasts" {
+test "only an admin resets the link" {
+  expect broken_rule(state => _ = state.reset(0)) == "only an admin resets the link"
+}
+
+test "only a reset ends a halt" {
   expect broken_rule(is_halted: true, state => state.halt_if_behind(3)) is none
-  expect broken_rule(is_halted: true, state => { state.forgotten_batch = none }) == "a halt lasts"
+  expect broken_rule(is_halted: true, state => { state.forgotten_batch = none })
+    == "only a reset ends a halt"
 }
 
 test "nothing is sent while the link is halted" {

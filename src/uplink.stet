@@ -1,4 +1,4 @@
-// What a fetch and an acknowledgement do to the stored data.
+// What a fetch, an acknowledgement and a reset do to the stored data.
 part of state
 
 // Returns the ids of up to `count` queued commands, from the front of the queue.
@@ -114,8 +114,8 @@ pub fn State.send_frames(edit self, batch_seen: Int, now: Moment) -> List<Send> 
 
   claim if was.is_in_step() { @is_in_step() }
 
-  // The spacecraft is never sent a command that was canceled or acknowledged, or one under a
-  // second counter.
+  // The spacecraft is never sent a command that was canceled, acknowledged or abandoned, or one
+  // under a second counter.
   claim if was.is_in_step() {
     every send in result {
       was.status_of(send.command_id) is some(status)
@@ -230,4 +230,34 @@ pub fn State.acknowledge(edit self, counter: u16, now: Moment) -> Bool {
   frame = @window.acknowledge(counter) else return false
   @set_status(frame.command_id, :acknowledged(counter, now))
   true
+}
+
+// Abandons the unacknowledged commands, and returns their ids in the order that they were first
+// sent. It also ends any halt.
+pub fn State.reset(edit self, next_counter: u16) -> List<Text> {
+  spec was = old self
+  claim result == was.window.pending.map(frame => frame.command_id)
+  claim @window.pending.is_empty() and @window.next_serial % 65_536 == next_counter
+  claim @window.size == was.window.size and @window.resend_after == was.window.resend_after
+
+  // No fetch that was refused would halt the link again.
+  claim not @is_halted() and @last_batch == max(was.last_batch, was.forgotten_batch else 0)
+
+  // Each sent command is abandoned, with its counter and its sends. No other changes.
+  claim identical(@sends, was.sends)
+  claim if was.is_in_step() {
+    @is_in_step() and every id: Text {
+      if was.status_of(id) is some(:sent(counter)) {
+        @status_of(id) == :abandoned(counter)
+      } else {
+        @status_of(id) == was.status_of(id)
+      }
+    }
+  }
+
+  frames = @window.reset(next_counter)
+  for frame in frames { @set_status(frame.command_id, :abandoned(frame.counter())) }
+  if @forgotten_batch.take() is some(batch) { @last_batch = max(@last_batch, batch) }
+  @resets += 1
+  frames.map(frame => frame.command_id)
 }

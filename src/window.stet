@@ -1,8 +1,8 @@
 // The sliding window, which decides what is sent and what an acknowledgement applies to.
 //
 // Frames are numbered by a serial that never wraps, and a frame's counter is its serial modulo
-// 65536. The window begins at the oldest unacknowledged frame. A frame has been acknowledged if its
-// serial has been given out and it's no longer pending.
+// 65536. The window begins at the oldest unacknowledged frame. A serial is never used twice, so a
+// reset that lowers the counter skips ahead to the next serial that has it.
 import server/store
 
 pub type Serial = Int where it >= 0
@@ -39,7 +39,7 @@ pub type Window {
     @next_serial - @size <= @pending[i].serial <= @next_serial - (@pending.size - i)
   }
 
-  // A frame that has been acknowledged never becomes pending again.
+  // A frame that has been acknowledged or abandoned never becomes pending again.
   claim every method {
     @next_serial >= old @next_serial and every frame in @pending {
       frame.serial >= old @next_serial or (old self).is_pending(frame)
@@ -167,4 +167,14 @@ pub fn Window.acknowledge(edit self, counter: u16) -> Frame? {
 
   at = try @pending.find_where(frame => frame.counter() == counter)
   @pending.remove(at)
+}
+
+// Gives up on the pending frames, and returns them. The next frame will have `next_counter`.
+pub fn Window.reset(edit self, next_counter: u16) -> List<Frame> {
+  claim result == old @pending and @pending.is_empty()
+  claim @next_serial % 65_536 == next_counter
+  claim @size == old @size and @resend_after == old @resend_after
+
+  @next_serial += (Int(next_counter) - counter_of(@next_serial)).floor_mod(65_536)
+  replace(edit @pending, [])
 }
