@@ -3,7 +3,7 @@ import ./command { Command }
 import ./state { State }
 import ./window { Window }
 
-// The model has a row for every frame that was ever sent, and shares no code with the desk.
+// The model has a row for every frame since the last reset, and shares no code with the desk.
 data Row { command_id: Text, sent_at: Int, is_acknowledged: Bool = false }
 
 data Model {
@@ -13,9 +13,10 @@ data Model {
   rows: List<Row> = [],
   now: Int = 0,
   is_halted: Bool = false,
+  abandoned: List<(Text, Int)> = [],
 }
 
-fn Model.counter(self, row: Int) -> Int { (@first_counter + row) % 65_536 }
+fn Model.counter(self, row: Int) -> Int { (@first_counter + row).floor_mod(65_536) }
 
 fn Model.window_start(self) -> Int {
   @rows.find_where(row => not row.is_acknowledged) else @rows.size
@@ -49,6 +50,21 @@ fn Model.acknowledge(edit self, counter: Int) -> Bool {
   true
 }
 
+// Returns the commands that it abandons.
+fn Model.reset(edit self, next_counter: Int) -> List<Text> {
+  var ids = List<Text>()
+  for i in 0..@rows.size {
+    if @rows[i].is_acknowledged { continue }
+    ids.push(@rows[i].command_id)
+    @abandoned.push((@rows[i].command_id, @counter(i)))
+  }
+
+  @rows = []
+  @first_counter = next_counter
+  @is_halted = false
+  ids
+}
+
 type Few = Int where 1 <= it <= 5
 type Near = Int where -2 <= it <= 5  // a distance from the start of the window
 
@@ -61,6 +77,7 @@ type Step =
   | acknowledge(Near)
   | pause(Few)
   | resize(Few)
+  | reset(Near)
 
 test "the desk agrees with the model, across the wrap" (
   before_wrap: Few,
@@ -69,7 +86,7 @@ test "the desk agrees with the model, across the wrap" (
 ) {
   var model = Model { first_counter: 65_536 - before_wrap, size }, desk = State()
   desk.window = Window(u16(model.first_counter), size)
-  var batch_seen = 0, was_reply_lost = false, on_record = 0
+  var batch_seen = 0, was_reply_lost = false, on_record = 0, highest_refused = 0
 
   for step in steps {
     now = Moment.from_seconds(model.now)
@@ -101,7 +118,13 @@ test "the desk agrees with the model, across the wrap" (
       :run_ahead(batches) => {
         batch_seen = desk.last_batch + batches
         desk.halt_if_behind(batch_seen)
+        highest_refused = max(highest_refused, batch_seen)
         model.is_halted = true
+      }
+      :reset(distance) => {
+        counter = model.counter(model.window_start() + distance)
+        batch = max(desk.last_batch, highest_refused)
+        expect desk.reset(u16(counter)) == model.reset(counter) and desk.last_batch == batch
       }
       :acknowledge(distance) => {
         counter = model.counter(model.window_start() + distance)
@@ -116,6 +139,10 @@ test "the desk agrees with the model, across the wrap" (
     }
 
     expect desk.commands.all().values().count(it => it.status is :sent(_)) <= model.size
+    for (id, counter) in model.abandoned {
+      expect desk.command_of(id).status == :abandoned(u16(counter))
+    }
+
     for row in model.rows {
       expect (desk.command_of(row.command_id).status is :acknowledged(_, _)) == row.is_acknowledged
     }

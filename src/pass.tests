@@ -1,7 +1,7 @@
 // Whole passes through the server, with faults and races.
 import tasks
 import server/scenarios { Reply, wait }
-import ./desk { Antenna, counters_in, log_in, queue, with_server }
+import ./desk { Antenna, counters_in, log_in, queue, reset_link, summary, with_server }
 
 // A spacecraft that fails the test if a frame reaches it ahead of its turn or under another
 // counter.
@@ -65,5 +65,50 @@ test "fetches at the same time share one window, and each begins at its start" w
     expect batches.all(batch => counters_in(batch) == [0, 1])
     expect admin.get("/commands/{ids[0]}/sends").int_at("sends.size") == 3
     expect admin.get("/commands/{ids[2]}").text_at("state") == "queued"
+  })
+}
+
+test "a fetch and an acknowledgement during a reset each come wholly before it or after it"
+    with scenarios {
+  with_server(() => {
+    admin = log_in("admin")
+    antenna = Antenna(admin)
+    first = queue(admin, "A")
+    _ = antenna.fetch_after(0)
+    second = queue(admin, "B")
+    (batch, outcome, reset) = simulate(
+      only: [],
+      () => tasks.all(
+        () => antenna.fetch_after(1),
+        () => antenna.acknowledge([0]),
+        () => reset_link(admin, 9),
+      ),
+    )
+
+    expect summary(batch) is "2: B 1" | "2: B 9"
+    is_abandoned = [outcome.json_at("applied") == "[]", summary(batch) == "2: B 1"]
+    for i, id in [first, second] {
+      expect reset.json_at("abandoned").contains(id) == is_abandoned[i]
+      expect (admin.get("/commands/{id}").text_at("state") == "abandoned") == is_abandoned[i]
+    }
+
+    expect counters_in(antenna.fetch_after(0)) == if is_abandoned[1] { [] } else { [9] }
+  })
+}
+
+test "whatever fails, nothing is sent between a halt and a reset" with scenarios {
+  set_time_limit(5m)
+  with_server(() => {
+    admin = log_in("admin")
+    antenna = Antenna(admin)
+    _ = queue(admin, "A")
+    refusal = simulate(() => antenna.fetch_after(5))
+    expect refusal.end is not :status(200)
+
+    // The machine repeats a fetch that got no answer.
+    if refusal.end is not :status(409) { expect antenna.fetch_after(5).status() == 409 }
+    expect antenna.fetch_after(0).status() == 409
+    expect reset_link(admin, 3).status() == 200
+    expect summary(antenna.fetch_after(5)) == "6: A 3"
   })
 }

@@ -203,6 +203,13 @@ fn may_follow(earlier: Status, later: Status) -> Bool {
   }
 }
 
+// Whether each serial that has been given out since `earlier` belongs to a pending frame.
+fn skips_no_serial(earlier: Window, later: Window) -> Bool {
+  every serial in earlier.next_serial..later.next_serial {
+    later.pending.get(later.pending.size - (later.next_serial - serial))?.serial == serial
+  }
+}
+
 pub State is saved_state.Stored {
   keeps_members = true
   keeps_jobs = true
@@ -268,12 +275,25 @@ pub State is saved_state.Stored {
     keeps_counting = after.last_batch >= before.last_batch
       and (before.last_batch == 0 or after.window.next_serial >= before.window.next_serial)
     kept_counting =
-      tx.keeps_rule("once a frame has been sent, the counters never go back", keeps_counting)
+      tx.keeps_rule("once a frame has been sent, the serials never go back", keeps_counting)
     proved require kept_counting
 
     is_reset = resets != before.resets
     kept_reset = tx.keeps_rule("only an admin resets the link", is_admin or not is_reset)
     proved require kept_reset
+
+    abandons_by_reset = commands.all_changes(before.commands, (_, was, now) => {
+      is_reset or now?.status is not some(:abandoned(_)) or was?.status == now?.status
+    })
+
+    kept_abandoning = tx.keeps_rule("only a reset abandons a command", abandons_by_reset)
+    proved require kept_abandoning
+
+    // `first_counter` says where the sequence begins, before there's a batch.
+    is_in_sequence =
+      is_reset or after.last_batch == 0 or skips_no_serial(before.window, after.window)
+    kept_sequence = tx.keeps_rule("only a reset skips a counter", is_in_sequence)
+    proved require kept_sequence
 
     stays_halted = is_reset or after.is_halted() or not before.is_halted()
     kept_halted = tx.keeps_rule("only a reset ends a halt", stays_halted)

@@ -108,14 +108,29 @@ test "a send is of an unacknowledged command, and its record stays" {
   }
 }
 
-test "once a frame has been sent, the counters never go back" {
-  rule = "once a frame has been sent, the counters never go back"
+test "once a frame has been sent, the serials never go back" {
+  rule = "once a frame has been sent, the serials never go back"
   expect broken_rule(state => { state.window = Window() }) == rule
   expect broken_rule(state => { state.last_batch = 0 }) == rule
 }
 
 test "only an admin resets the link" {
   expect broken_rule(state => _ = state.reset(0)) == "only an admin resets the link"
+}
+
+test "only a reset abandons a command" {
+  expect broken_rule(state => state.set_status("sent", :abandoned(0)))
+    == "only a reset abandons a command"
+}
+
+test "only a reset skips a counter" {
+  sends_next = each(false, true)
+  broken = broken_rule(state => {
+    state.window = Window(2)
+    if sends_next { _ = state.send_frames(1, Moment.epoch()) }
+  })
+
+  expect broken == "only a reset skips a counter"
 }
 
 test "only a reset ends a halt" {
