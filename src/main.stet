@@ -12,6 +12,7 @@ import server/rules
 import server/saved_state
 import server/saved_state_disk
 import ./accounts
+import ./admins
 import ./antenna
 import ./antenna_keys
 import ./commands
@@ -44,6 +45,7 @@ fn main() {
   port = settings.port("PORT") else 8080
   sender = settings.parsed("MAIL_FROM", smtp.Address.parse, "an email address")
     else fail settings.invalid("MAIL_FROM", "has to be the address that codes are mailed from")
+  leaving_admin = settings.text("REMOVE_ADMIN")
   http_config = http.Config { max_body: 262_144, staff_role: admin_role, logged_params: ["id"] }
 
   // Check the settings first, since opening the data may upgrade it, and that can't be undone.
@@ -53,6 +55,7 @@ fn main() {
   with saved_state.Store = saved_state_disk.open(database, options) {
     database.change(rules.no_caller(), (state, _) => state.fill_queue())
     members.add_admin_from_env("ADMIN_EMAIL", "ADMIN_PASSWORD", database, role: admin_role)
+    if leaving_admin is some(email) { admins.remove(email) }
     cores.each(config.core_count(port), _ => {
       relay = mail_relay()
       http.serve(host, port, http_config, sign_in, http.coded_errors, router => {

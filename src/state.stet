@@ -163,8 +163,29 @@ pub fn State.cancel(edit self, id: Str) -> Bool {
   true
 }
 
-// Withdraws an address's approval, and cancels its commands that haven't been sent. Those that have
-// are still resent, since the spacecraft expects their counters.
+// Cancels an address's commands that haven't been sent. Those that have are still resent, since the
+// spacecraft expects their counters.
+pub fn State.cancel_all_of(edit self, email: Str) {
+  spec was = old self
+  claim identical(self, State { ..was, commands: @commands, queue: @queue })
+  claim if was.has_true_queue() {
+    @has_true_queue() and every id: Text {
+      @status_of(id) == if was.waiting_for(id) == email { :canceled } else { was.status_of(id) }
+    }
+  }
+
+  ids = @queue.all_with_key(it => it.operator, email).keys()
+  prove every id: Text { ids.has(id) == (was.queue.row(id) == email) }
+  for done, id in ids {
+    invariant every other: Text {
+      @status_of(other) == if ids[..done].has(other) { :canceled } else { was.status_of(other) }
+    }
+
+    @set_status(id, :canceled)
+  }
+}
+
+// Withdraws an address's approval, and cancels its commands that haven't been sent.
 pub fn State.withdraw(edit self, email: Str) {
   spec was = old self
   claim @approved.row(email) is none and @approved.differs_only_at(was.approved, email)
@@ -175,15 +196,7 @@ pub fn State.withdraw(edit self, email: Str) {
   }
 
   @approved.remove(email)
-  ids = @queue.all_with_key(it => it.operator, email).keys()
-  prove every id: Text { ids.has(id) == (was.queue.row(id) == email) }
-  for done, id in ids {
-    invariant every other: Text {
-      @status_of(other) == if ids[..done].has(other) { :canceled } else { was.status_of(other) }
-    }
-
-    @set_status(id, :canceled)
-  }
+  @cancel_all_of(email)
 }
 
 // Whether each frame that has gone out since `before` has a new record in the latest batch.
