@@ -20,7 +20,7 @@ def read_log():
 def running(**settings):
     """Starts the server, and kills it afterward."""
     env = dict(os.environ, ADMIN_EMAIL=ADMIN["email"], ADMIN_PASSWORD=ADMIN["password"],
-               MAIL_FROM="desk@example.edu", SMTP="log", **settings)
+               MAIL_FROM="desk@example.edu", SMTP="log") | settings
     with open("server.log", "a") as log:
         server = subprocess.Popen([os.environ["PROGRAM"]], env=env, stdout=subprocess.PIPE, stderr=log)
     try:
