@@ -218,8 +218,9 @@ fn may_follow(earlier: Status, later: Status) -> Bool {
 
 // Whether each serial that has been given out since `earlier` belongs to a pending frame.
 fn skips_no_serial(earlier: Window, later: Window) -> Bool {
-  every serial in earlier.next_serial..later.next_serial {
-    later.pending.get(later.pending.size - (later.next_serial - serial))?.serial == serial
+  added = later.next_serial - earlier.next_serial
+  added <= later.pending.size and every i in 0..added {
+    later.pending[later.pending.size - added + i].serial == earlier.next_serial + i
   }
 }
 

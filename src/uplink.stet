@@ -69,6 +69,8 @@ pub fn State.send_frames(edit self, batch_seen: Int, now: Moment) -> List<Send> 
       and was.commands.row(send.command_id)?.operator == send.operator
   }
 
+  claim every send in result { @commands.row(send.command_id)?.operator == send.operator }
+
   // Nothing else is recorded, and no record changes.
   claim every key: (Int, Serial) {
     @sends.row(key) == was.sends.row(key)
@@ -85,6 +87,7 @@ pub fn State.send_frames(edit self, batch_seen: Int, now: Moment) -> List<Send> 
   }
 
   // The new frames take the next counters. Their commands were in the queue, and are now sent.
+  claim skips_no_serial(was.window, @window)
   claim every i in kept..@window.pending.size {
     frame = @window.pending[i]
     frame.serial == was.window.next_serial + i - kept
@@ -256,7 +259,21 @@ pub fn State.reset(edit self, next_counter: u16) -> List<Text> {
   }
 
   frames = @window.reset(next_counter)
-  for frame in frames { @set_status(frame.command_id, :abandoned(frame.counter())) }
+  for done, frame in frames {
+    invariant if was.has_true_queue() { @has_true_queue() }
+    invariant if was.is_in_step() {
+      every i in 0..done {
+        @status_of(frames[i].command_id) == :abandoned(frames[i].counter())
+      }
+    }
+
+    invariant every id: Text {
+      @status_of(id) == was.status_of(id) or any i in 0..done { frames[i].command_id == id }
+    }
+
+    @set_status(frame.command_id, :abandoned(frame.counter()))
+  }
+
   if @forgotten_batch.take() is some(batch) { @last_batch = max(@last_batch, batch) }
   @resets += 1
   frames.map(frame => frame.command_id)
