@@ -1,8 +1,9 @@
 #!/usr/bin/env python3
 """Runs the built server at the largest sizes that it allows."""
+import re
 from concurrent.futures import ThreadPoolExecutor
 
-from desk import ANN, call, counters, read_log, running, set_up_team
+from desk import ADMIN, ANN, call, counters, read_log, running, set_up_team
 
 WINDOW, QUOTA, FIRST_COUNTER = 256, 1000, 65400
 MEMORY = "512M"  # what README.md asks for
@@ -44,7 +45,18 @@ with running(STET_MEMORY=MEMORY) as server:
     assert outcome["applied"] == expected
     assert counters(call(key, "POST", "/antenna/fetch", {"last_batch": batch["batch"]})) == []
 
+    # The largest reset. It leaves the admin with as many commands waiting as they may have.
+    queue_largest(admin, WINDOW)
+    sent = [frame["command_id"] for frame in call(key, "POST", "/antenna/fetch", {"last_batch": 0})["frames"]]
+    queue_largest(admin, QUOTA)
+    assert call(admin, "POST", "/link/reset", {"next_counter": 0})["abandoned"] == sent
+
     server.terminate()
     assert server.wait(30) == 0
     assert read_log().count('frame sent operator="ann@example.edu"') == WINDOW
     assert read_log().count('frame resent operator="ann@example.edu"') == RESENDS * (WINDOW - 1)
+    assert re.findall(r"command abandoned command=(\w+)", read_log()) == sent and len(sent) == WINDOW
+
+# The largest removal of an admin.
+with running(STET_MEMORY=MEMORY, ADMIN_EMAIL="bo@example.edu", REMOVE_ADMIN=ADMIN["email"]):
+    assert counters(call(key, "POST", "/antenna/fetch", {"last_batch": 0})) == []
