@@ -31,8 +31,8 @@ None.
 - A frame counts as sent once a fetch has been given it, even if that reply is lost.
 - A fetch whose `last_batch` is below the desk's gets every unacknowledged frame. One that's above
   halts the link. One that's more than 1,000,000,000 above gets 400, even during a halt.
-- A halt is logged once, as it begins. If it can't be saved, that fetch gets a 5xx and no frames, and
-  the link halts when the control machine repeats it.
+- A halt is logged once, as it begins. If it can't be saved, that fetch gets a 5xx and no frames,
+  and the link halts when the control machine repeats it.
 - `first_counter` can be set only while the batch number is 0, so not once a frame has been sent or
   a reset has ended a halt.
 - A reset that repeats an `idempotency-key` isn't done again.
@@ -58,8 +58,9 @@ None.
   Élise@ are approved and withdrawn separately, though only one of them can have an account.
 - Withdrawing an operator removes their account and cancels their unsent commands. Those already
   sent are still resent. An admin can't be withdrawn, only removed by `REMOVE_ADMIN`.
-- `ADMIN_EMAIL` never adds a removed admin's address again. If the address is approved, its owner
-  can still enrol with a mailed code, which makes a new account that's only an operator's.
+- `ADMIN_EMAIL` never adds a removed admin's address again, though restoring an older backup brings
+  their account back. If the address is approved, its owner can still enrol with a mailed code,
+  which makes a new account that's only an operator's.
 - There's no password reset. An operator who forgets theirs is withdrawn and approved again, and
   enrols with a new code.
 - The antenna's keys work until they're revoked, and only on the antenna's routes.

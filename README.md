@@ -3,7 +3,7 @@
 An HTTP service where a satellite team's approved operators queue commands for the next pass. The
 antenna's control machine fetches them as frames with 16-bit counters, and posts the spacecraft's
 acknowledgements. Frames that go unacknowledged are offered again, in order, within a sliding
-window. NOTES.md has the open questions and the finer rules.
+window. NOTES.md has the finer rules.
 
 ## Running it
 
@@ -14,13 +14,14 @@ window. NOTES.md has the open questions and the finer rules.
 | Setting | Meaning |
 |-|-|
 | `ADMIN_EMAIL`, `ADMIN_PASSWORD` | Adds an admin, the first time that this address is given |
+| `REMOVE_ADMIN` | Removes the admin who has this address, at startup (see Removing an admin) |
 | `MAIL_FROM` | The address that codes are mailed from |
 | `SMTP`, `SMTP_LOGIN` | The mail relay's `host:port`, and `user:password@host` if it needs a login. It has to offer TLS. `SMTP=log` prints mail instead, for trying it out |
 | `HOST`, `PORT`, `DATA` | Where it listens and keeps its data: 127.0.0.1, 8080 and data/ by default |
 
 Give it 512 MB of memory, which is enough for the largest requests. Commands and sends are kept on
-disk. Back up data/ before upgrading from a release that kept them in memory, since that release
-can't open the data afterward.
+disk for good, so watch the disk: once it's full, fetches are refused until there's room. Back up
+data/ before upgrading, since an earlier release may not open the data afterward.
 
 The admin logs in, approves an operator and creates the antenna's key. `$ADMIN` and `$ANN` stand for
 the `token` in a reply, `$KEY` for the `key`, and `$CODE` for the mailed code.
@@ -46,23 +47,67 @@ The operator enrols and queues a command, and the antenna sends it:
 | Anyone | `POST /enrol/code`, `POST /enrol`, `POST /login` | As above |
 | | `GET /healthz` | Says that the server is up |
 | Operator or admin | `POST /commands` | Queues a command. Send an `idempotency-key` header to make a retry safe |
-| | `GET /commands`, `GET /commands/:id` | Shows commands, newest first, as `queued`, `sent`, `acknowledged` or `canceled` |
+| | `GET /commands`, `GET /commands/:id` | Shows commands, newest first, as `queued`, `sent`, `acknowledged`, `canceled` or `abandoned` |
 | | `GET /commands/:id/sends` | Lists a command's send and resends, with the counter and who queued it |
 | | `POST /commands/:id/cancel` | Cancels a command that hasn't been sent: your own, or anyone's for an admin |
-| | `GET /link` | Shows the settings, the next counter and the unacknowledged ones |
+| | `GET /link` | Shows the settings, the next counter, the unacknowledged ones and `is_halted` |
 | | `POST /logout` | Ends the session |
 | Admin | `POST /operators`, `GET /operators`, `DELETE /operators/:email` | Approves, lists and withdraws operators |
 | | `POST /keys`, `GET /keys`, `DELETE /keys/:id` | Creates, lists and revokes the antenna's keys |
 | | `PATCH /link` | Sets any of `window_size` (8 at first), `resend_after_seconds` (30) and `first_counter` (0) |
+| | `POST /link/reset` | Takes `next_counter`, abandons the sent commands and ends any halt |
 | Antenna's key | `POST /antenna/fetch` | Returns a `batch` number and the `frames` to transmit, in order |
 | | `POST /antenna/acknowledge` | Takes `counters`, and says which were `applied` and which `ignored` |
 
-The lists of commands and sends take `?limit=` (up to 200) and `?from=`, which is the last page's `next`.
+The lists of commands and sends take `?limit=` (up to 200) and `?from=`, which is the last page's
+`next`.
 
 **The control machine** fetches, transmits all of that reply's frames in order, and then fetches
 again with the reply's `batch` as `last_batch`. It sends 0 if it doesn't know. If a reply is lost,
 it repeats the same request, and the desk offers every unacknowledged frame again, so that no new
-frame overtakes one that was never transmitted. Each send and resend is also logged to standard error.
+frame overtakes one that was never transmitted. Each send and resend is also logged to standard
+error.
+
+## Halts and resets
+
+A fetch whose `last_batch` is above the desk's shows that the desk has forgotten a batch, and halts
+the link. That's logged, and lasts through a restart. Every fetch then gets 409 `halted` until an
+admin resets the link, and the other routes work as usual.
+
+A reset is also the way out of a frame that's never acknowledged, or a reboot of the spacecraft:
+
+    api $ADMIN /link/reset '{"next_counter":0}'
+
+Every `sent` command becomes `abandoned`, and is never sent again. The queued ones take counters
+from `next_counter`. The desk's batch number rises to the highest `last_batch` that got `halted`, so
+the control machine carries on unchanged. The reply is that of `GET /link`, plus the ids of the
+`abandoned` commands. The log has those too, with the admin and the old and new next counter.
+
+There are two limits:
+- **A fetch with 0, or any `last_batch` that isn't above the desk's, can't reveal a restore.** The
+  desk then carries on from the backup, and may repeat a command that was acknowledged since.
+- **A late acknowledgement from before a reset applies to a new frame that has the same counter,**
+  since the two can't be told apart.
+
+**To restore a backup,** don't count on the halt:
+1. Stop the control machine's fetches, restore data/, and start the desk. An admin who was removed
+   since the backup is back, so name them in `REMOVE_ADMIN` again.
+2. Check `GET /operators` and `GET /keys`, and repeat any withdrawal or revocation since the backup.
+3. Compare `GET /commands` with the log. Cancel each queued command that was sent or canceled since
+   the backup, and queue again any that's missing and still wanted.
+4. Reset the link, to the counter that the spacecraft expects next.
+5. Let the control machine fetch. If its `last_batch` is ahead, that halts the link, so reset it
+   once more, to the same counter.
+
+## Removing an admin
+
+Restart with `REMOVE_ADMIN` set to their address, in which the case of ASCII letters doesn't matter.
+Their account and sessions go, and their queued commands are canceled. Those already sent are still
+resent, unless you reset the link. **The antenna's keys and all approvals stay, so check both,**
+with `GET /keys` and `GET /operators`, since whoever had the password could have added to them.
+
+The desk won't start if that's its only admin, so give a new `ADMIN_EMAIL` and `ADMIN_PASSWORD` in
+the same start. If the address isn't an admin's, it logs a warning and removes nobody.
 
 ## What's proved, and what isn't
 
@@ -73,48 +118,59 @@ frame overtakes one that was never transmitted. Each send and resend is also log
   first, with their original counters and commands.
 - An acknowledgement applies exactly when it names an unacknowledged frame, which is inside the
   window under wraparound. It leaves the other frames alone.
-- It never offers an acknowledged frame again.
+- It never offers an acknowledged or abandoned frame again.
 
 **Proved of a fetch,** in src/uplink.stet and src/antenna.stet:
-- Its frames are in counter order, allowing for the wrap. If one is overdue, or `last_batch` isn't
-  the desk's, every unacknowledged frame comes first. A new batch never has the number that the
-  fetch sent, so repeating a request can't hide a lost reply.
+- It halts the link exactly when its `last_batch` is above the desk's, and gets no batch exactly
+  when the link is halted.
+- Its frames are in counter order, allowing for the wrap. If one is overdue, or `last_batch` is
+  below the desk's, every unacknowledged frame comes first. A new batch never has the number that
+  the fetch sent, so repeating a request can't hide a lost reply.
 - New frames are the queued commands with the lowest ids, and take the next counters. A command is
   only left waiting if the window is full.
-- A canceled or acknowledged command is never sent, and a resent one keeps its counter.
+- A canceled, acknowledged or abandoned command is never sent, and a resent one keeps its counter.
 - Each frame has its command's name and arguments. It gets a new record with its command, its
   counter and who queued it, and nothing else is recorded.
 
 **Proved of acknowledgements,** in the same files: a request acknowledges just the commands that
 are waiting for one of its counters, and its outcome says which counters those were.
 
+**Proved of a reset,** in src/uplink.stet: it abandons just the sent commands, which keep their
+counters and sends, and lists them in the window's order. It sets the next counter, keeps the
+settings, ends any halt, and raises the batch number to the highest that the halt recorded.
+
 **Proved of every route and job,** in src/state.stet:
 - The window's unacknowledged frames are just the commands whose state is `sent`, with the same
   counters. So no more commands are `sent` than the window's size.
 - The queue has just the commands whose state is `queued`.
 - No command is removed, or altered in anything but its state. That only goes from `queued` to
-  `canceled`, or to `sent` and then `acknowledged`.
+  `canceled`, or to `sent` and then `acknowledged` or `abandoned`.
 - No frame enters the window or has its time of sending renewed without a record. A record is of a
   sent and unacknowledged command, names its operator, and never changes.
-- The numbering of frames never goes back once one has been sent.
+- Nothing is recorded as sent while the link is halted.
+- Only a reset ends a halt, abandons a command, or breaks the sequence of counters once a frame has
+  been sent. Only an admin resets the link.
 - Only an admin changes who is approved.
 
 It's also proved that enrolling takes an approved address, that canceling works just on an unsent
-command, and that a withdrawal cancels its operator's queued commands and no others.
+command, and that canceling an address's commands, as a withdrawal and an admin's removal do,
+cancels its queued ones and no others.
 
 **Where the proofs stop.** They assume that the library's store works as it says, and don't rule out
 a request that panics and saves nothing. The window, the queue and the commands are proved to agree
 on a new desk and to go on agreeing, and several of the proofs above rest on that, but nothing
-checks it of data that's loaded. The proofs of a fetch and of acknowledgements cover `next_batch`
-and `apply`, and not the lines that call those or write the JSON. They say nothing of what the
-control machine transmits, or of what a restored backup has forgotten.
+checks it of data that's loaded. The proofs of a fetch, of acknowledgements and of a reset cover
+`next_batch`, `apply` and `State.reset`, and not the lines that call those or write the JSON. They
+say nothing of what the control machine transmits, or of a restore that no fetch has revealed.
 
 **Checked on every write, and not proved:** a new command names the approved operator or admin who
 queued it, and an operator has at most 1,000 commands waiting.
 
 **Only tested:** that ids are in the order that commands were queued, what the other routes reply,
-the log, the mailed codes, who may call each route, that a withdrawal removes the right account, and
-that signing in, enrolling and asking for a code don't show whether an address is approved or
-enrolled. How long those take isn't compared. The tests include a plain model of the spec, generated
-requests before and during a pass, simulated crashes and races, and the built server at its largest
-sizes and with a history that's larger than its memory.
+the log, the mailed codes, who may call each route, the 400 for a `last_batch` that's too far ahead,
+that a withdrawal or `REMOVE_ADMIN` removes the right account, that a removed admin stays out, that
+queued commands outlast an upgrade, and that signing in, enrolling and asking for a code don't show
+whether an address is approved or enrolled. How long those take isn't compared. The tests include a
+plain model of the spec, generated requests before and during a pass, generated passes around a
+restore, simulated crashes and races, and the built server at its largest sizes, on an old release's
+data, and with a history that's larger than its memory.
