@@ -10,8 +10,9 @@ None.
 3. An acknowledgement applies only to the frame that it names inside the current window, with
    counters wrapping modulo 65536.
 4. An acknowledged frame is never sent again.
-5. A command that I queued is never lost or altered. Unless it's canceled before it's sent, it's
-   offered until it's acknowledged or abandoned. That goes for one from before an upgrade too.
+5. A command that I queued is never lost or altered. Unless it's canceled or expires before it's
+   sent, it's offered until it's acknowledged or abandoned, except while any command is stale. That
+   goes for one from before an upgrade too.
 6. Every send and resend is recorded, with its counter and who queued it.
 7. Only admins, and approved operators who confirmed their address, queue commands. Only the
    antenna's key fetches frames or acknowledges them.
@@ -22,6 +23,11 @@ None.
 11. Only an admin's reset abandons a command or breaks the sequence of counters, and an abandoned
     command is never sent again.
 12. A removed admin's account can never be used again.
+13. A sequence never begins before its `not_before`, and none of its commands is sent or resent at
+    or after its `expires_at`.
+14. A sequence is queued whole or not at all. Those of its commands that go out are its first ones,
+    in order, on consecutive counters.
+15. A command that has expired stays expired.
 
 ## Other rules
 - An acknowledgement covers only the frame that it names. If the spacecraft acknowledges
@@ -36,7 +42,17 @@ None.
 - `first_counter` can be set only while the batch number is 0, so not once a frame has been sent or
   a reset has ended a halt.
 - A reset that repeats an `idempotency-key` isn't done again.
-- The desk has no schedule of passes. Unacknowledged frames wait for the next fetch, however late.
+- The desk has no schedule of passes. Unacknowledged frames wait for the next fetch, however late,
+  unless their sequence has an `expires_at`.
+- A fetch's 400 comes before `halted`, and `halted` before `stale`.
+- Once its `expires_at` has come, a queued command counts as expired, even in the moment before its
+  state shows it. So a cancel gets `expired`, and a reset, a withdrawal or an admin's removal leaves
+  it `expired` and not `canceled`.
+- Setting the clock back neither revives an expired command nor pauses a sequence that has begun.
+  But a sent command is stale only while the clock is at or after its `expires_at`.
+- A sequence's times may be null, and its `not_before` may have passed. They're kept to the
+  microsecond. A space for the `T`, and an offset such as `+02` or `+0200`, are accepted too.
+- A sequence that repeats an `idempotency-key` gets the first reply, even after its `expires_at`.
 - If the clock is set back to before a frame's last send, the frame counts as overdue. But a running
   desk waits out a step of up to a minute, which delays resends by that much.
 - A fetch ignores the `idempotency-key` header, so it never replays frames that have since been
@@ -48,7 +64,7 @@ None.
 - A command has a name of up to 100 bytes, and up to 32 text arguments of up to 1,024 bytes each.
   The desk doesn't check that the spacecraft knows them.
 - An operator may have 1,000 commands waiting. Commands and their sends are kept for good.
-- Every operator sees every command.
+- Every operator sees every command. An empty `?state=` is an unknown state.
 - Only approved addresses are mailed a code, though any address gets the same reply. A code lasts an
   hour, and ends when its address enrols or is withdrawn.
 - An address gets five codes at once, and then one every 12 minutes. Requests from before its
@@ -56,8 +72,8 @@ None.
 - A session lasts 30 days.
 - The case of ASCII letters in an address doesn't matter, but that of others does. So élise@ and
   Élise@ are approved and withdrawn separately, though only one of them can have an account.
-- Withdrawing an operator removes their account and cancels their unsent commands. Those already
-  sent are still resent. An admin can't be withdrawn, only removed by `REMOVE_ADMIN`.
+- Withdrawing an operator removes their account and cancels their queued commands, due or not.
+  Those already sent are still resent. An admin can't be withdrawn, only removed by `REMOVE_ADMIN`.
 - `ADMIN_EMAIL` never adds a removed admin's address again, though restoring an older backup brings
   their account back. If the address is approved, its owner can still enrol with a mailed code,
   which makes a new account that's only an operator's.
