@@ -16,6 +16,17 @@ pub type Status =
   | acknowledged(counter: u16, at: Moment)
   | abandoned(counter: u16)
 
+// The states as operators know them, which is by these cases' names.
+pub type StateName = queued | canceled | sent | acknowledged | abandoned
+
+pub table state_name(status: Status) -> StateName {
+  :queued             => :queued
+  :canceled           => :canceled
+  :sent(_)            => :sent
+  :acknowledged(_, _) => :acknowledged
+  :abandoned(_)       => :abandoned
+}
+
 pub fn Status.counter(self) -> u16? {
   match self {
     :queued | :canceled => none

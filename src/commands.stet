@@ -4,7 +4,7 @@ import json { Json }
 import server/http { Created, Reply, Request, Response, SignedIn }
 import server/saved_state { Tx }
 import server/verbs { Verbs }
-import ./command { Arguments, Command, Name, Send, Status, bulk_cpu }
+import ./command { Arguments, Command, Name, Send, StateName, bulk_cpu, state_name }
 import ./state { admin_role, database }
 
 pub fn add_routes(edit router: http.Router<Text>) {
@@ -21,20 +21,12 @@ data CommandView {
   arguments: Arguments,
   operator: Text,
   queued_at: Moment,
-  state: Literal,
+  state: StateName,
   counter: u16?,
   acknowledged_at: Moment?,
 }
 
 CommandView is Json { writes_null = true }
-
-table state_name(status: Status) -> Literal {
-  :queued             => "queued"
-  :canceled           => "canceled"
-  :sent(_)            => "sent"
-  :acknowledged(_, _) => "acknowledged"
-  :abandoned(_)       => "abandoned"
-}
 
 fn view(id: Str, command: Command) -> CommandView {
   Command { name, arguments, operator, queued_at, status } = command
@@ -90,15 +82,22 @@ fn cancel(caller: SignedIn<Text>, request: Request, id: Str) -> Response {
 type PageSize = Int where 1 <= it <= 200
 data Paging is http.Query { from: Text = "", limit: PageSize = 50 }
 
+data Filter { state: StateName? }
+Filter is http.Query { null_is_none = false }
+
 data CommandPage { commands: List<CommandView>, next: Text? }
 CommandPage is Json { writes_null = true }
 
 // The team shares one spacecraft, so every operator sees every command. The newest is first.
-fn list(_: SignedIn<Text>, request: Request, paging: Paging) -> CommandPage {
+fn list(_: SignedIn<Text>, request: Request, filter: Filter, paging: Paging) -> CommandPage {
   database.read(request, state => {
-    page = state.commands.all()
-      .reversed()
-      .page(paging.from, paging.limit, (id, command) => view(id, command))
+    page = if filter.state is some(wanted) {
+      matches = state.commands.all_with_key(it => it.state, wanted.name)
+      matches.reversed().page(paging.from, paging.limit, view)
+    } else {
+      state.commands.all().reversed().page(paging.from, paging.limit, view)
+    }
+
     CommandPage { commands: page.items, next: page.next }
   })
 }

@@ -1,7 +1,9 @@
 import json
 import tasks
 import server/scenarios { anonymous, power_loss, start, wait }
-import ./desk { Antenna, log_in, new_operator, queue, with_server }
+import ./desk {
+  Antenna, column, log_in, names_in_state, new_operator, queue, reset_link, with_server,
+}
 
 with scenarios
 
@@ -36,6 +38,32 @@ test "commands are listed newest first, a page at a time" {
     expect last.int_at("commands.size") == 1 and last.text_at("commands.0.name") == "A"
     expect last.json_at("next") == "null"
     expect admin.get("/commands/unknown").status() == 404
+  })
+}
+
+test "commands are listed by the state that they're now in" {
+  with_server(() => {
+    admin = log_in("admin")
+    var antenna = Antenna(admin)
+    _ = admin.patch("/link", `{"window_size":2}`)
+    ids = ["A", "B", "C", "D", "E", "F", "G", "H"].map(name => queue(admin, name))
+    _ = antenna.fetch()
+    _ = antenna.acknowledge([0])
+    _ = reset_link(admin, 2)
+    _ = antenna.fetch()
+    _ = admin.post("/commands/{ids[5]}/cancel", "")
+
+    states = ["acknowledged", "abandoned", "sent", "canceled", "queued"]
+    expect states.map(state => names_in_state(admin, state)) == ["A", "B", "D, C", "F", "H, G, E"]
+
+    first = admin.get("/commands?state=queued&limit=2")
+    last = admin.get("/commands?state=queued&limit=2&from={first.text_at("next")}")
+    expect column(first, "name") == "H, G" and column(last, "name") == "E"
+    expect last.json_at("next") == "null"
+
+    for unknown in ["lost", "Queued", ""] {
+      expect admin.get("/commands?state={unknown}").status() == 400
+    }
   })
 }
 

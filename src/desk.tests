@@ -84,6 +84,16 @@ pub fn queue(operator: TestClient, name: Str) -> Text {
   operator.post("/commands", json.object().put("name", name).finish()).text_at("id")
 }
 
+// Shows one field of each of a reply's commands, as in "A, B".
+pub fn column(reply: Reply, field: Str) -> Text {
+  values = List.filled_by(reply.int_at("commands.size"), i => reply.json_at("commands.{i}.{field}"))
+  values.join(", ").replace("\"", "")
+}
+
+pub fn names_in_state(operator: TestClient, state: Str) -> Text {
+  column(operator.get("/commands?state={state}"), "name")
+}
+
 pub fn reset_link(admin: TestClient, next_counter: Int) -> Reply {
   admin.post("/link/reset", json.object().put("next_counter", next_counter).finish())
 }

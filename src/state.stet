@@ -3,10 +3,18 @@ part uplink
 
 import server/saved_state { Tx }
 import server/store
-import ./command { Command, Send, Status }
+import ./command { Command, Send, Status, state_name }
 import ./window { Frame, Serial, Window }
 
 pub const admin_role = 1
+
+pub data CommandIndexes { state: store.Index<Text> }
+
+pub CommandIndexes is store.Indexes<Text, Command> {
+  fn add_keys(edit self, _id: Text, command: Command) {
+    @state.add(state_name(command.status).name)
+  }
+}
 
 pub data QueueIndexes { operator: store.Index<Text> }
 
@@ -27,7 +35,7 @@ pub type State {
   pub approved: store.Table<Text, Moment> = store.Table(),
 
   // The ids come from `tx.new_id()`, so commands are in the order that they were queued.
-  pub readonly commands: store.Table<Text, Command, store.OnDisk> = store.Table(),
+  pub readonly commands: store.Table<Text, Command, store.OnDisk, CommandIndexes> = store.Table(),
 
   // The ids of the commands that are still queued, each with who queued it.
   queue: store.Table<Text, Text, store.InMemory, QueueIndexes> = store.Table(),
