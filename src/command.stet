@@ -34,6 +34,9 @@ pub fn Status.counter(self) -> u16? {
   }
 }
 
+// What the commands of one sequence share.
+pub data Sequence { id: Text }
+
 // `operator` is the address of whoever queued it.
 pub data Command {
   name: Name,
@@ -41,6 +44,7 @@ pub data Command {
   operator: Text,
   queued_at: Moment,
   status: Status = :queued,
+  sequence: Sequence? = none,
 }
 
 // The record of one time that a command's frame was handed to the antenna.

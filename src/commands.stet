@@ -4,8 +4,8 @@ import json { Json }
 import server/http { Created, Reply, Request, Response, SignedIn }
 import server/saved_state { Tx }
 import server/verbs { Verbs }
-import ./command { Arguments, Command, Name, Send, StateName, bulk_cpu, state_name }
-import ./state { admin_role, database }
+import ./command { Arguments, Command, Name, Send, Sequence, StateName, bulk_cpu, state_name }
+import ./state { State, admin_role, database }
 
 pub fn add_routes(edit router: http.Router<Text>) {
   router.write("POST /commands", create)
@@ -15,7 +15,7 @@ pub fn add_routes(edit router: http.Router<Text>) {
   router.write("POST /commands/:id/cancel", cancel)
 }
 
-data CommandView {
+pub data CommandView {
   id: Text,
   name: Text,
   arguments: Arguments,
@@ -24,12 +24,13 @@ data CommandView {
   state: StateName,
   counter: u16?,
   acknowledged_at: Moment?,
+  sequence_id: Text?,
 }
 
-CommandView is Json { writes_null = true }
+pub CommandView is Json { writes_null = true }
 
-fn view(id: Str, command: Command) -> CommandView {
-  Command { name, arguments, operator, queued_at, status } = command
+pub fn view(id: Str, command: Command) -> CommandView {
+  Command { name, arguments, operator, queued_at, status, sequence } = command
   CommandView {
     id,
     name,
@@ -39,6 +40,7 @@ fn view(id: Str, command: Command) -> CommandView {
     state: state_name(status),
     counter: status.counter(),
     acknowledged_at: if status is :acknowledged(_, at) { at } else { none },
+    sequence_id: sequence?.id,
   }
 }
 
@@ -46,20 +48,26 @@ pub fn caller_email(tx: Tx) -> Text {
   tx.members.get(tx.user_id)?.name else panic("the store has checked the caller's session")
 }
 
-data NewCommand is Json { name: Name, arguments: Arguments = [] }
+pub data NewCommand is Json { name: Name, arguments: Arguments = [] }
+
+// Queues a command in the caller's name.
+pub fn add(edit state: State, edit tx: Tx, new: NewCommand, sequence: Sequence?) -> CommandView {
+  command = Command {
+    name: new.name,
+    arguments: new.arguments,
+    operator: caller_email(tx),
+    queued_at: tx.now,
+    sequence,
+  }
+
+  id = tx.new_id()
+  state.enqueue(id, command)
+  view(id, command)
+}
 
 fn create(caller: SignedIn<Text>, request: Request, new: NewCommand) -> Response {
   database.write(request, caller, (state, tx) => {
-    command = Command {
-      name: new.name,
-      arguments: new.arguments,
-      operator: caller_email(tx),
-      queued_at: tx.now,
-    }
-
-    id = tx.new_id()
-    state.enqueue(id, command)
-    Created(view(id, command)).respond()
+    Created(add(edit state, edit tx, new, sequence: none)).respond()
   })
 }
 

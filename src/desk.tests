@@ -84,6 +84,17 @@ pub fn queue(operator: TestClient, name: Str) -> Text {
   operator.post("/commands", json.object().put("name", name).finish()).text_at("id")
 }
 
+pub fn try_sequence(operator: TestClient, names: [Text]) -> Reply {
+  commands = names.map(name => json.object().put("name", name).finish()).join(",")
+  operator.post("/sequences", "\{\"commands\":[{commands}]}")
+}
+
+pub fn queue_sequence(operator: TestClient, names: [Text]) -> Reply {
+  reply = try_sequence(operator, names)
+  expect reply.status() == 201
+  reply
+}
+
 // Shows one field of each of a reply's commands, as in "A, B".
 pub fn column(reply: Reply, field: Str) -> Text {
   values = List.filled_by(reply.int_at("commands.size"), i => reply.json_at("commands.{i}.{field}"))

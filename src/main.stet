@@ -18,12 +18,14 @@ import ./antenna_keys
 import ./commands
 import ./link
 import ./operators
+import ./sequences
 import ./state { admin_role, database }
 
 fn add_routes(edit router: http.Router<Text>) {
   accounts.add_routes(edit router)
   operators.add_routes(edit router)
   commands.add_routes(edit router)
+  sequences.add_routes(edit router)
   link.add_routes(edit router)
   antenna_keys.add_routes(edit router)
   antenna.add_routes(edit router)

@@ -8,11 +8,12 @@ import ./window { Frame, Serial, Window }
 
 pub const admin_role = 1
 
-pub data CommandIndexes { state: store.Index<Text> }
+pub data CommandIndexes { state: store.Index<Text>, sequence: store.Index<Text> }
 
 pub CommandIndexes is store.Indexes<Text, Command> {
   fn add_keys(edit self, _id: Text, command: Command) {
     @state.add(state_name(command.status).name)
+    if command.sequence is some(sequence) { @sequence.add(sequence.id) }
   }
 }
 

@@ -1,0 +1,36 @@
+// The routes for sequences, whose commands are queued together and go out together.
+import error
+import json { Json }
+import server/http { Created, Reply, Request, Response, SignedIn }
+import server/verbs { Verbs }
+import ./command { Sequence }
+import ./commands { CommandView, NewCommand }
+import ./state { database }
+
+pub fn add_routes(edit router: http.Router<Text>) {
+  router.write("POST /sequences", create)
+  router.read("GET /sequences/:id", show)
+}
+
+type NewCommands = List<NewCommand> where 1 <= it.size <= 100
+
+data NewSequence is Json { commands: NewCommands }
+data SequenceView is Json { id: Text, commands: List<CommandView> }
+
+// The commands are queued in one change, so no other's id comes between theirs.
+fn create(caller: SignedIn<Text>, request: Request, new: NewSequence) -> Response {
+  database.write(request, caller, (state, tx) => {
+    sequence = Sequence { id: tx.new_id() }
+    views = new.commands.map(wanted => commands.add(edit state, edit tx, wanted, sequence))
+    Created(SequenceView { id: sequence.id, commands: views }).respond()
+  })
+}
+
+fn show(_: SignedIn<Text>, request: Request, id: Str) -> SequenceView {
+  database.read(request, state => {
+    rows = state.commands.all_with_key(it => it.sequence, id)
+    views = rows.map(row => commands.view(row.key(), row.value()))
+    if views.is_empty() { fail error.not_found() }
+    SequenceView { id, commands: views }
+  })
+}
