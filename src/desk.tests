@@ -95,6 +95,21 @@ pub fn queue_sequence(operator: TestClient, names: [Text]) -> Reply {
   reply
 }
 
+pub fn ids_in(sequence: Reply) -> List<Text> {
+  List.filled_by(sequence.int_at("commands.size"), i => sequence.text_at("commands.{i}.id"))
+}
+
+// Shows the states that a sequence's commands are in now.
+pub fn states_of(operator: TestClient, sequence: Reply) -> Text {
+  column(operator.get("/sequences/{sequence.text_at("id")}"), "state")
+}
+
+pub fn cancel(operator: TestClient, id: Str) -> Reply { operator.post("/commands/{id}/cancel", "") }
+
+pub fn is_conflict(reply: Reply, code: Str) -> Bool {
+  reply.status() == 409 and reply.text_at("error") == code
+}
+
 // Shows one field of each of a reply's commands, as in "A, B".
 pub fn column(reply: Reply, field: Str) -> Text {
   values = List.filled_by(reply.int_at("commands.size"), i => reply.json_at("commands.{i}.{field}"))

@@ -6,7 +6,7 @@ import server/http { Request, Response, SignedIn, Staff }
 import server/verbs { Verbs }
 import ./command { bulk_cpu }
 import ./commands { caller_email }
-import ./state { State, database }
+import ./state { GivenUp, State, database }
 import ./window { Window, WindowSize }
 
 pub fn add_routes(edit router: http.Router<Text>) {
@@ -66,17 +66,18 @@ fn configure(caller: Staff<Text>, request: Request, changes: Changes) -> Respons
 }
 
 data Reset is Json { next_counter: u16 }
-data ResetView is Json { link: format.Flat<LinkView>, abandoned: List<Text> }
+data ResetView is Json { link: format.Flat<LinkView>, abandoned: List<Text>, canceled: List<Text> }
 
 fn reset(caller: Staff<Text>, request: Request, wanted: Reset) -> Response {
   database.write(request, caller, (state, tx) => {
     (admin, old_counter) = (caller_email(tx), window.counter_of(state.window.next_serial))
-    abandoned = state.reset(wanted.next_counter)
+    GivenUp { abandoned, canceled } = state.reset(wanted.next_counter)
     tx.log_after_commit(
       "link reset admin={admin} old_next_counter={old_counter} next_counter={wanted.next_counter}"
     )
 
     for id in abandoned { tx.log_after_commit("command abandoned command={id}") }
-    http.json_of(200, ResetView { link: format.Flat(view(state)), abandoned })
+    for id in canceled { tx.log_after_commit("command canceled command={id}") }
+    http.json_of(200, ResetView { link: format.Flat(view(state)), abandoned, canceled })
   })
 }

@@ -124,7 +124,8 @@ test "the desk agrees with the model, across the wrap" (
       :reset(distance) => {
         counter = model.counter(model.window_start() + distance)
         batch = max(desk.last_batch, highest_refused)
-        expect desk.reset(u16(counter)) == model.reset(counter) and desk.last_batch == batch
+        expect desk.reset(u16(counter)).abandoned == model.reset(counter)
+          and desk.last_batch == batch
       }
       :acknowledge(distance) => {
         counter = model.counter(model.window_start() + distance)

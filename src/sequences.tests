@@ -1,7 +1,9 @@
+import json
 import tasks
-import server/scenarios { power_loss, start }
+import server/scenarios { checkpoint, power_loss, start }
 import ./desk {
-  Antenna, column, log_in, new_operator, queue, queue_sequence, summary, try_sequence, with_server,
+  Antenna, cancel, column, ids_in, is_conflict, log_in, new_operator, queue, queue_sequence,
+  reset_link, states_of, summary, try_sequence, with_server,
 }
 
 with scenarios
@@ -89,5 +91,52 @@ test "whatever fails, a sequence is queued whole or not at all" {
 
     expect try_sequence(repeater, ["A", "B", "C"]).status() == 201
     expect column(admin.get("/commands"), "name") == "C, B, A"
+  })
+}
+
+test "canceling a queued command cancels the queued ones before and after it in its sequence" {
+  with_server(() => {
+    admin = log_in("admin")
+    var antenna = Antenna(admin)
+    _ = admin.patch("/link", `{"window_size":1}`)
+    (ann, bo) = (new_operator(admin, "ann"), new_operator(admin, "bo"))
+    sequence = queue_sequence(ann, ["A", "B", "C", "D"])
+    [a, b, c, _] = ids_in(sequence) else panic("four")
+    other = queue_sequence(ann, ["E", "F"])
+    expect summary(antenna.fetch()) == "1: A 0"
+
+    expect is_conflict(cancel(ann, a), "already_sent") and cancel(bo, c).status() == 403
+    expect states_of(ann, sequence) == "sent, queued, queued, queued"
+    reply = cancel(if each(false, true) { admin } else { ann }, c)
+    expect reply.text_at("id") == c and reply.text_at("state") == "canceled"
+    expect states_of(ann, sequence) == "sent, canceled, canceled, canceled"
+    expect cancel(ann, b).status() == 200 and states_of(ann, other) == "queued, queued"
+
+    _ = antenna.acknowledge([0])
+    expect summary(antenna.fetch()) == "2: E 1"
+  })
+}
+
+test "a reset cancels the rest of a sequence that has begun, even if it abandons nothing" {
+  is_acknowledged = each(true, false)
+  with_server(() => {
+    admin = log_in("admin")
+    var antenna = Antenna(admin)
+    _ = admin.patch("/link", `{"window_size":2}`)
+    [a, b, c, d] = ids_in(queue_sequence(admin, ["A", "B", "C", "D"])) else panic("four")
+    _ = queue_sequence(admin, ["E", "F"])
+    expect summary(antenna.fetch()) == "1: A 0, B 1"
+    if is_acknowledged { _ = antenna.acknowledge([0, 1]) }
+
+    power_loss()
+    start([])
+    since = checkpoint()
+    reply = reset_link(admin, 7)
+    expect reply.json_at("abandoned") == if is_acknowledged { "[]" } else { json.encode([a, b]) }
+    expect reply.json_at("canceled") == json.encode([c, d])
+    expect since.log_lines().filter_map(line => line.cut_text("command canceled ").1)
+      == ["command={c}", "command={d}"]
+    expect reset_link(admin, 7).json_at("canceled") == "[]"
+    expect summary(antenna.fetch()) == "2: E 7, F 8"
   })
 }

@@ -3,7 +3,7 @@ part uplink
 
 import server/saved_state { Tx }
 import server/store
-import ./command { Command, Send, Status, state_name }
+import ./command { Command, Send, Sequence, Status, state_name }
 import ./window { Frame, Serial, Window }
 
 pub const admin_role = 1
@@ -17,10 +17,25 @@ pub CommandIndexes is store.Indexes<Text, Command> {
   }
 }
 
-pub data QueueIndexes { operator: store.Index<Text> }
+// What the queue needs to know of a command, so that it needn't read the disk.
+pub data Waiting { operator: Text, sequence: Sequence? }
 
-pub QueueIndexes is store.Indexes<Text, Text> {
-  fn add_keys(edit self, _id: Text, operator: Text) { @operator.add(operator) }
+pub Waiting is store.Row {
+  version = 2
+  fn upgrade(take operator: Text) -> Waiting { Waiting { operator, sequence: none } }
+}
+
+fn Waiting.of(command: Command) -> Waiting {
+  Waiting { operator: command.operator, sequence: command.sequence }
+}
+
+pub data QueueIndexes { operator: store.Index<Text>, sequence: store.Index<Text> }
+
+pub QueueIndexes is store.Indexes<Text, Waiting> {
+  fn add_keys(edit self, _id: Text, waiting: Waiting) {
+    @operator.add(waiting.operator)
+    if waiting.sequence is some(sequence) { @sequence.add(sequence.id) }
+  }
 }
 
 pub data SendIndexes { command: store.Index<Text> }
@@ -38,9 +53,13 @@ pub type State {
   // The ids come from `tx.new_id()`, so commands are in the order that they were queued.
   pub readonly commands: store.Table<Text, Command, store.OnDisk, CommandIndexes> = store.Table(),
 
-  // The ids of the commands that are still queued, each with who queued it.
-  queue: store.Table<Text, Text, store.InMemory, QueueIndexes> = store.Table(),
+  // The commands that are still queued, by their ids.
+  queue: store.Table<Text, Waiting, store.InMemory, QueueIndexes> = store.Table(),
   is_queue_filled: Bool = false,
+
+  // The sequence of the last command that took a counter, if it had one. No other sequence that has
+  // begun still has queued commands.
+  begun: Text? = none,
 
   // Every send and resend in the order that they went out, which is by batch and then by serial.
   pub readonly sends: store.Table<(Int, Serial), Send, store.OnDisk, SendIndexes> = store.Table(),
@@ -78,12 +97,17 @@ pub fn State.command_of(self, id: Str) -> Command {
 
 pub spec fn State.status_of(self, id: Text) -> Status? { @commands.row(id)?.status }
 
-spec fn State.waiting_for(self, id: Text) -> Text? {
+spec fn State.waiting_for(self, id: Text) -> Waiting? {
   if @commands.row(id) is some(command) and command.status is :queued {
-    command.operator
+    Waiting { operator: command.operator, sequence: command.sequence }
   } else {
     none
   }
+}
+
+// Whether the command is queued, and is part of that sequence.
+spec fn State.waits_in(self, sequence_id: Text?, id: Text) -> Bool {
+  sequence_id is not none and @waiting_for(id)?.sequence?.id == sequence_id
 }
 
 // The queue has just the commands whose state is `queued`.
@@ -119,7 +143,7 @@ pub proof fn sent_commands_fit_window(state: State, ids: [Text]) {
 pub fn State.enqueue(edit self, id: Str, take command: Command) {
   require command.status is :queued
 
-  @queue.insert(id, command.operator)
+  @queue.insert(id, Waiting.of(command))
   @commands.insert(id, command)
 }
 
@@ -144,7 +168,7 @@ pub fn State.fill_queue(edit self) {
     }
 
     command = @command_of(id)
-    if command.status is :queued { @queue.put(id, command.operator) }
+    if command.status is :queued { @queue.put(id, Waiting.of(command)) }
   }
 
   @is_queue_filled = true
@@ -158,17 +182,35 @@ fn State.set_status(edit self, id: Str, status: Status) {
   }
 }
 
-// Returns false if the command has been sent, since the spacecraft may already have it.
+fn State.set_statuses(edit self, ids: [Text], status: Status) {
+  for id in ids { @set_status(id, status) }
+}
+
+// Returns the ids of a sequence's queued commands, in order.
+fn State.queued_in(self, sequence_id: Str?) -> List<Text> {
+  @queue.all_with_key(it => it.sequence, sequence_id else return []).keys()
+}
+
+// Cancels a command, and any others of its sequence that are queued. Returns false if it has been
+// sent, since the spacecraft may already have it.
 pub fn State.cancel(edit self, id: Str) -> Bool {
-  claim result == ((old self).status_of(id) is some(:queued | :canceled))
-  claim if result {
-    @status_of(id) == :canceled and @commands.differs_only_at(old @commands, id)
-  } else {
-    identical(self, old self)
+  spec was = old self
+  claim result == (was.status_of(id) is some(:queued | :canceled))
+  claim if was.status_of(id) != :queued { identical(self, was) }
+  claim if was.has_true_queue() and was.waiting_for(id) is some(waiting) {
+    every other: Text {
+      if other == id or was.waits_in(waiting.sequence?.id, other) {
+        @status_of(other) == :canceled
+      } else {
+        @commands.row(other) == was.commands.row(other)
+      }
+    }
   }
 
-  if @command_of(id).status is not (:queued | :canceled) { return false }
+  Command { status, sequence, .. } = @command_of(id)
+  if status is not :queued { return status is :canceled }
   @set_status(id, :canceled)
+  @set_statuses(@queued_in(sequence?.id), :canceled)
   true
 }
 
@@ -179,19 +221,12 @@ pub fn State.cancel_all_of(edit self, email: Str) {
   claim identical(self, State { ..was, commands: @commands, queue: @queue })
   claim if was.has_true_queue() {
     @has_true_queue() and every id: Text {
-      @status_of(id) == if was.waiting_for(id) == email { :canceled } else { was.status_of(id) }
+      @status_of(id)
+        == if was.waiting_for(id)?.operator == email { :canceled } else { was.status_of(id) }
     }
   }
 
-  ids = @queue.all_with_key(it => it.operator, email).keys()
-  prove every id: Text { ids.has(id) == (was.queue.row(id) == email) }
-  for done, id in ids {
-    invariant every other: Text {
-      @status_of(other) == if ids[..done].has(other) { :canceled } else { was.status_of(other) }
-    }
-
-    @set_status(id, :canceled)
-  }
+  @set_statuses(@queue.all_with_key(it => it.operator, email).keys(), :canceled)
 }
 
 // Withdraws an address's approval, and cancels its commands that haven't been sent.
@@ -200,7 +235,8 @@ pub fn State.withdraw(edit self, email: Str) {
   claim @approved.row(email) is none and @approved.differs_only_at(was.approved, email)
   claim if was.has_true_queue() {
     @has_true_queue() and every id: Text {
-      @status_of(id) == if was.waiting_for(id) == email { :canceled } else { was.status_of(id) }
+      @status_of(id)
+        == if was.waiting_for(id)?.operator == email { :canceled } else { was.status_of(id) }
     }
   }
 
@@ -244,6 +280,7 @@ pub State is saved_state.Stored {
       commands,
       queue,
       is_queue_filled: _,
+      begun: _,
       sends,
       window: _,
       last_batch: _,

@@ -159,5 +159,5 @@ test "the queue is filled from data that was saved without one" {
 
   state.queue = store.Table()
   state.fill_queue()
-  expect state.queue.all().to_list() == [("b", "b"), ("d", "d")]
+  expect state.queue.all().map(row => (row.key(), row.value().operator)) == [("b", "b"), ("d", "d")]
 }

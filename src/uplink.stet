@@ -187,9 +187,12 @@ pub fn State.send_frames(edit self, batch_seen: Int, now: Moment) -> List<Send> 
 
     (command_id, counter) = (frame.command_id, frame.counter())
     is_resend = frame.serial < first_new
-    if not is_resend { @set_status(command_id, :sent(counter)) }
+    Command { operator, sequence, .. } = @command_of(command_id)
+    if not is_resend {
+      @set_status(command_id, :sent(counter))
+      @begun = sequence?.id
+    }
 
-    operator = @command_of(command_id).operator
     send = Send { command_id, operator, counter, is_resend, sent_at: now }
     @sends.insert((@last_batch, frame.serial), send)
     batch.push(send)
@@ -235,23 +238,29 @@ pub fn State.acknowledge(edit self, counter: u16, now: Moment) -> Bool {
   true
 }
 
-// Abandons the unacknowledged commands, and returns their ids in the order that they were first
-// sent. It also ends any halt.
-pub fn State.reset(edit self, next_counter: u16) -> List<Text> {
+// The ids of the commands that a reset gave up on, in the order that they were to go out.
+pub data GivenUp { abandoned: List<Text>, canceled: List<Text> }
+
+// Abandons the unacknowledged commands, and cancels the rest of a sequence that has begun. It also
+// ends any halt.
+pub fn State.reset(edit self, next_counter: u16) -> GivenUp {
   spec was = old self
-  claim result == was.window.pending.map(frame => frame.command_id)
+  claim result.abandoned == was.window.pending.map(frame => frame.command_id)
   claim @window.pending.is_empty() and @window.next_serial % 65_536 == next_counter
   claim @window.size == was.window.size and @window.resend_after == was.window.resend_after
 
   // No fetch that was refused would halt the link again.
   claim not @is_halted() and @last_batch == max(was.last_batch, was.forgotten_batch else 0)
 
-  // Each sent command is abandoned, with its counter and its sends. No other changes.
+  // Each sent command is abandoned, with its counter and its sends. The queued commands of the
+  // sequence that has begun are canceled. No other changes.
   claim identical(@sends, was.sends)
   claim if was.is_in_step() {
     @is_in_step() and every id: Text {
       if was.status_of(id) is some(:sent(counter)) {
         @status_of(id) == :abandoned(counter)
+      } else if was.waits_in(was.begun, id) {
+        @status_of(id) == :canceled
       } else {
         @status_of(id) == was.status_of(id)
       }
@@ -274,7 +283,10 @@ pub fn State.reset(edit self, next_counter: u16) -> List<Text> {
     @set_status(frame.command_id, :abandoned(frame.counter()))
   }
 
+  canceled = @queued_in(@begun)
+  @set_statuses(canceled, :canceled)
+
   if @forgotten_batch.take() is some(batch) { @last_batch = max(@last_batch, batch) }
   @resets += 1
-  frames.map(frame => frame.command_id)
+  GivenUp { abandoned: frames.map(frame => frame.command_id), canceled }
 }
