@@ -1,7 +1,7 @@
 import server/scenarios { checkpoint, power_loss, run_command, send_sigterm, start }
 import ./desk {
-  Antenna, approve, log_in, mailed_code, new_operator, queue, summary, try_enrol, try_log_in,
-  with_server,
+  Antenna, approve, log_in, mailed_code, new_operator, queue, queue_sequence, states_of, summary,
+  try_enrol, try_log_in, with_server,
 }
 
 with scenarios
@@ -21,6 +21,7 @@ test "a removed admin is shut out, and only their unsent commands are canceled" 
     _ = admin.patch("/link", `{"window_size":1}`)
     ann = new_operator(admin, "ann")
     (_, unsent, others) = (queue(admin, "A"), queue(admin, "B"), queue(ann, "C"))
+    not_due = queue_sequence(admin, ["D", "E"], due_in: 24h)
     expect summary(antenna.fetch_after(0)) == "1: A 0"
 
     first_start = checkpoint()
@@ -29,6 +30,7 @@ test "a removed admin is shut out, and only their unsent commands are canceled" 
     expect admin.get("/link").status() == 401 and try_log_in("admin").status() == 401
     expect try_log_in("bo").json_at("is_admin") == "true"
     expect ann.get("/commands/{unsent}").text_at("state") == "canceled"
+    expect states_of(ann, not_due) == "canceled, canceled"
     expect ann.get("/commands/{others}").text_at("state") == "queued"
 
     batch = antenna.fetch_after(0)

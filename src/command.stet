@@ -35,7 +35,9 @@ pub fn Status.counter(self) -> u16? {
 }
 
 // What the commands of one sequence share.
-pub data Sequence { id: Text }
+pub data Sequence { id: Text, not_before: Moment? = none }
+
+pub fn Sequence.is_early(self, now: Moment) -> Bool { @not_before is some(time) and now < time }
 
 // `operator` is the address of whoever queued it.
 pub data Command {

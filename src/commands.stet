@@ -25,6 +25,7 @@ pub data CommandView {
   counter: u16?,
   acknowledged_at: Moment?,
   sequence_id: Text?,
+  not_before: Moment?,
 }
 
 pub CommandView is Json { writes_null = true }
@@ -41,6 +42,7 @@ pub fn view(id: Str, command: Command) -> CommandView {
     counter: status.counter(),
     acknowledged_at: if status is :acknowledged(_, at) { at } else { none },
     sequence_id: sequence?.id,
+    not_before: sequence?.not_before,
   }
 }
 

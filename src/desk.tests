@@ -1,6 +1,6 @@
 // Helpers for the scenes, which run the real server on a simulated network, disk and clock.
 import io
-import json
+import json { Json }
 import server/scenarios {
   Reply, TestClient, anonymous, as_user, becomes_true, checkpoint, last_as_reply,
   mail_relay_address, send_sigterm, start,
@@ -84,13 +84,24 @@ pub fn queue(operator: TestClient, name: Str) -> Text {
   operator.post("/commands", json.object().put("name", name).finish()).text_at("id")
 }
 
-pub fn try_sequence(operator: TestClient, names: [Text]) -> Reply {
-  commands = names.map(name => json.object().put("name", name).finish()).join(",")
-  operator.post("/sequences", "\{\"commands\":[{commands}]}")
+// The time by the desk's clock.
+pub fn desk_time() -> Moment { Moment.from_ms(checkpoint().at) }
+
+data Named is Json { name: Text }
+data SequenceBody is Json { commands: List<Named>, not_before: Moment? }
+
+// `due_in` is how far ahead its `not_before` is.
+pub fn try_sequence(operator: TestClient, names: [Text], due_in: Duration? = none) -> Reply {
+  body = SequenceBody {
+    commands: names.map(name => Named { name }),
+    not_before: due_in.map(delay => desk_time() + delay),
+  }
+
+  operator.post("/sequences", json.encode(body))
 }
 
-pub fn queue_sequence(operator: TestClient, names: [Text]) -> Reply {
-  reply = try_sequence(operator, names)
+pub fn queue_sequence(operator: TestClient, names: [Text], due_in: Duration? = none) -> Reply {
+  reply = try_sequence(operator, names, due_in)
   expect reply.status() == 201
   reply
 }

@@ -1,6 +1,7 @@
 // The routes for sequences, whose commands are queued together and go out together.
 import error
 import json { Json }
+import time { Timestamp }
 import server/http { Created, Reply, Request, Response, SignedIn }
 import server/verbs { Verbs }
 import ./command { Sequence }
@@ -14,13 +15,14 @@ pub fn add_routes(edit router: http.Router<Text>) {
 
 type NewCommands = List<NewCommand> where 1 <= it.size <= 100
 
-data NewSequence is Json { commands: NewCommands }
+// Unlike a Moment, a Timestamp refuses a time that RFC 3339 can't write in UTC.
+data NewSequence is Json { commands: NewCommands, not_before: Timestamp? }
 data SequenceView is Json { id: Text, commands: List<CommandView> }
 
 // The commands are queued in one change, so no other's id comes between theirs.
 fn create(caller: SignedIn<Text>, request: Request, new: NewSequence) -> Response {
   database.write(request, caller, (state, tx) => {
-    sequence = Sequence { id: tx.new_id() }
+    sequence = Sequence { id: tx.new_id(), not_before: new.not_before.map(it => it.moment()) }
     views = new.commands.map(wanted => commands.add(edit state, edit tx, wanted, sequence))
     Created(SequenceView { id: sequence.id, commands: views }).respond()
   })

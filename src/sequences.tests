@@ -1,6 +1,6 @@
 import json
 import tasks
-import server/scenarios { checkpoint, power_loss, start }
+import server/scenarios { checkpoint, move_clock, power_loss, start, wait }
 import ./desk {
   Antenna, cancel, column, ids_in, is_conflict, log_in, new_operator, queue, queue_sequence,
   reset_link, states_of, summary, try_sequence, with_server,
@@ -21,7 +21,6 @@ test "any operator sees a sequence's commands in order, as they are now" {
     expect column(created, "sequence_id") == "{id}, {id}"
 
     single = queue(ann, "PING")
-    expect ann.get("/commands/{single}").json_at("sequence_id") == "null"
     expect ann.get("/sequences/{id}").body == created.body
     expect summary(antenna.fetch()) == "1: SLEW 0, SHOOT 1, PING 2"
     _ = antenna.acknowledge([0])
@@ -138,5 +137,97 @@ test "a reset cancels the rest of a sequence that has begun, even if it abandons
       == ["command={c}", "command={d}"]
     expect reset_link(admin, 7).json_at("canceled") == "[]"
     expect summary(antenna.fetch()) == "2: E 7, F 8"
+  })
+}
+
+test "a sequence that has begun goes first, and one that falls due takes its place by age" {
+  with_server(() => {
+    admin = log_in("admin")
+    var antenna = Antenna(admin)
+    _ = admin.patch("/link", `{"window_size":2}`)
+    _ = queue_sequence(admin, ["X"], due_in: 3s)
+    sequence = queue_sequence(admin, ["A", "B", "C"])
+    single = queue(admin, "D")
+    expect summary(antenna.fetch()) == "1: A 0, B 1"
+
+    power_loss()
+    start([])
+    wait(4s)
+    _ = antenna.acknowledge([0, 1])
+    expect summary(antenna.fetch()) == "2: C 2, X 3"
+    _ = antenna.acknowledge([2, 3])
+    expect summary(antenna.fetch()) == "3: D 4"
+
+    id = sequence.text_at("id")
+    expect states_of(admin, sequence) == "acknowledged, acknowledged, acknowledged"
+    expect column(admin.get("/sequences/{id}"), "sequence_id") == "{id}, {id}, {id}"
+    shown = admin.get("/commands/{single}")
+    for field in ["sequence_id", "not_before"] { expect shown.json_at(field) == "null" }
+  })
+}
+
+test "a sequence that has begun carries on if the clock is set back to before its time" {
+  with_server(() => {
+    admin = log_in("admin")
+    var antenna = Antenna(admin)
+    _ = admin.patch("/link", `{"window_size":1}`)
+    _ = queue_sequence(admin, ["A", "B"], due_in: 0s)
+    _ = queue(admin, "C")
+    expect summary(antenna.fetch()) == "1: A 0"
+    _ = antenna.acknowledge([0])
+    move_clock(-1h)
+    expect summary(antenna.fetch()) == "2: B 1"
+  })
+}
+
+test "a sequence that isn't due holds nothing up, and is canceled with its operator's withdrawal" {
+  with_server(() => {
+    admin = log_in("admin")
+    var antenna = Antenna(admin)
+    _ = admin.patch("/link", `{"window_size":1}`)
+    ann = new_operator(admin, "ann")
+    first = queue_sequence(ann, ["A", "B", "C"])
+    _ = queue(ann, "D")
+    later = queue_sequence(ann, ["E"], due_in: 24h)
+    expect summary(antenna.fetch()) == "1: A 0"
+    expect cancel(ann, ids_in(first)[2]).status() == 200
+    _ = antenna.acknowledge([0])
+    expect summary(antenna.fetch()) == "2: D 1"
+    _ = antenna.acknowledge([1])
+    expect antenna.counters() == []
+
+    expect admin.delete("/operators/ann@example.edu").status() == 204
+    expect states_of(admin, later) == "canceled"
+  })
+}
+
+fn with_time(field: Str, time: Str) -> Text {
+  "\{\"commands\":[\{\"name\":\"A\"}],\"{field}\":{time}}"
+}
+
+test "a time needs its zone, and is shown in UTC" {
+  field = "not_before"
+  with_server(() => {
+    admin = log_in("admin")
+    for bad in [
+      `"2099-01-01T00:00:00"`,
+      `"2099-01-01"`,
+      `"2099-02-30T00:00:00Z"`,
+      `"9999-12-31T23:59:59-01:00"`,
+      `""`,
+      "4070908800",
+    ] {
+      expect admin.post("/sequences", with_time(field, bad)).status() == 400
+    }
+
+    expect admin.get("/commands").int_at("commands.size") == 0
+    for (given, shown) in [
+      (`"2099-01-01T02:00:00+02:00"`, "2099-01-01T00:00:00.000Z"),
+      (`"2099-01-01 02:00:00+02"`, "2099-01-01T00:00:00.000Z"),
+      (`"9999-12-31T23:59:59.999999999Z"`, "9999-12-31T23:59:59.999999Z"),
+      ("null", "null"),
+    ] {
+      expect column(admin.post("/sequences", with_time(field, given)), field) == shown
+    }
   })
 }

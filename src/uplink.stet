@@ -1,21 +1,49 @@
 // What a fetch, an acknowledgement and a reset do to the stored data.
 part of state
 
-// Returns the ids of up to `count` queued commands, from the front of the queue.
-fn State.oldest_queued(self, count: Int) -> List<Text> {
+// Whether the command is queued, and its time lets it go out.
+spec fn State.is_ready(self, id: Text, now: Moment) -> Bool {
+  @queue.row(id) is some(waiting)
+    and (@has_begun(id) or (waiting.sequence?.not_before else now) <= now)
+}
+
+// Whether the command is queued in the sequence that has begun.
+spec fn State.has_begun(self, id: Text) -> Bool {
+  @begun is not none and @queue.row(id)?.sequence?.id == @begun
+}
+
+// The sequence that has begun goes first. Otherwise commands go in the order of their ids.
+spec fn State.is_ahead(self, id: Text, other: Text) -> Bool {
+  if @has_begun(id) == @has_begun(other) { id < other } else { @has_begun(id) }
+}
+
+// Returns the ids of up to `count` queued commands, in the order that they're to go out.
+fn State.next_in_line(self, count: Int, now: Moment) -> List<Text> {
   claim result.size <= max(count, 0)
-  claim every id in result { @queue.row(id) is not none }
+  claim every id in result { @is_ready(id, now) }
   claim every j in 0..result.size {
-    every i in 0..j { result[i] < result[j] }
+    every i in 0..j { @is_ahead(result[i], result[j]) }
   }
 
   claim every id: Text {
-    if @queue.row(id) is not none and not result.has(id) {
-      result.size >= count and every taken in result { taken < id }
+    if @is_ready(id, now) and not result.has(id) {
+      result.size >= count and every taken in result { @is_ahead(taken, id) }
     }
   }
 
-  @queue.all().limit(count).keys()
+  var ids = @queued_in(@begun)
+  ids.truncate(max(count, 0))
+  for row in @queue.all() {
+    if ids.size >= count { break }
+    if row.value().sequence is some(sequence)
+        and (sequence.id == @begun or sequence.is_early(now)) {
+      continue
+    }
+
+    ids.push(row.key())
+  }
+
+  ids
 }
 
 // Halts the link if the antenna has seen a batch that the desk doesn't know of.
@@ -86,13 +114,13 @@ pub fn State.send_frames(edit self, batch_seen: Int, now: Moment) -> List<Send> 
     @window.pending[i] == if first == 0 { Frame { ..frame, sent_at: now } } else { frame }
   }
 
-  // The new frames take the next counters. Their commands were in the queue, and are now sent.
+  // The new frames take the next counters. Their commands were ready, and are now sent.
   claim skips_no_serial(was.window, @window)
   claim every i in kept..@window.pending.size {
     frame = @window.pending[i]
     frame.serial == was.window.next_serial + i - kept
       and frame.sent_at == now
-      and was.queue.row(frame.command_id) is not none
+      and was.is_ready(frame.command_id, now)
       and @status_of(frame.command_id) == :sent(frame.counter())
   }
 
@@ -101,17 +129,19 @@ pub fn State.send_frames(edit self, batch_seen: Int, now: Moment) -> List<Send> 
       or any i in kept..@window.pending.size { @window.pending[i].command_id == id }
   }
 
-  // They go in the order of their ids, and a command is only left waiting behind a full window.
+  // They go in order, and a command that's ready is only left waiting behind a full window.
   claim every j in kept..@window.pending.size {
     every i in kept..j {
-      @window.pending[i].command_id < @window.pending[j].command_id
+      was.is_ahead(@window.pending[i].command_id, @window.pending[j].command_id)
     }
   }
 
   claim every id: Text {
-    if was.has_true_queue() and @status_of(id) == :queued {
+    if was.is_ready(id, now) and @status_of(id) == :queued {
       @window.pending.first()?.serial == @window.next_serial - @window.size
-        and every i in kept..@window.pending.size { @window.pending[i].command_id < id }
+        and every i in kept..@window.pending.size {
+          was.is_ahead(@window.pending[i].command_id, id)
+        }
     }
   }
 
@@ -143,7 +173,7 @@ pub fn State.send_frames(edit self, batch_seen: Int, now: Moment) -> List<Send> 
   }
 
   first_new = @window.next_serial
-  waiting = @oldest_queued(@window.room())
+  waiting = @next_in_line(@window.room(), now)
   frames = @window.offer(waiting, now, missed_last_offer: batch_seen != @last_batch)
   if not frames.is_empty() { @last_batch += 1 }
 
