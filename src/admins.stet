@@ -3,6 +3,7 @@ import logging
 import settings
 import server/members
 import server/rules
+import ./expiry
 import ./state { admin_role, database }
 
 // Removes the admin's account, which ends their sessions, and cancels their unsent commands. It
@@ -15,6 +16,7 @@ pub fn remove(email: Str) {
       fail settings.invalid("REMOVE_ADMIN", "names the only admin, so add another with ADMIN_EMAIL")
     }
 
+    expiry.expire_all_of(edit state, edit tx, leaver.name)
     state.cancel_all_of(leaver.name)
     members.remove_account(edit tx, leaver.id, members.allowed_by_app(), database)
     tx.allow_when_full()

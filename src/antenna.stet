@@ -7,6 +7,7 @@ import server/rules
 import server/saved_state
 import server/verbs { Verbs }
 import ./command { Arguments, Command, Send, bulk_cpu }
+import ./expiry
 import ./state { State, database }
 
 // These take only a key from antenna_keys.stet, and no other route takes one.
@@ -48,6 +49,7 @@ fn fetch(caller: SignedIn<Text>, wanted: Fetch) -> Batch {
       fail error.bad_request("last_batch is too far ahead of the desk's.")
     }
 
+    expiry.expire_begun(edit state, edit tx)
     was_halted = state.is_halted()
     next = next_batch(edit state, wanted, tx.now)
     if next is none { tx.allow_when_full() }

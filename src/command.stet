@@ -15,9 +15,10 @@ pub type Status =
   | sent(counter: u16)
   | acknowledged(counter: u16, at: Moment)
   | abandoned(counter: u16)
+  | expired
 
 // The states as operators know them, which is by these cases' names.
-pub type StateName = queued | canceled | sent | acknowledged | abandoned
+pub type StateName = queued | canceled | sent | acknowledged | abandoned | expired
 
 pub table state_name(status: Status) -> StateName {
   :queued             => :queued
@@ -25,19 +26,21 @@ pub table state_name(status: Status) -> StateName {
   :sent(_)            => :sent
   :acknowledged(_, _) => :acknowledged
   :abandoned(_)       => :abandoned
+  :expired            => :expired
 }
 
 pub fn Status.counter(self) -> u16? {
   match self {
-    :queued | :canceled => none
+    :queued | :canceled | :expired => none
     :sent(counter) | :acknowledged(counter, _) | :abandoned(counter) => counter
   }
 }
 
 // What the commands of one sequence share.
-pub data Sequence { id: Text, not_before: Moment? = none }
+pub data Sequence { id: Text, not_before: Moment? = none, expires_at: Moment? = none }
 
 pub fn Sequence.is_early(self, now: Moment) -> Bool { @not_before is some(time) and now < time }
+pub fn Sequence.has_ended(self, now: Moment) -> Bool { @expires_at is some(time) and now >= time }
 
 // `operator` is the address of whoever queued it.
 pub data Command {
@@ -47,6 +50,11 @@ pub data Command {
   queued_at: Moment,
   status: Status = :queued,
   sequence: Sequence? = none,
+}
+
+// This is true from `expires_at`, though the state may take a moment to show it.
+pub fn Command.has_expired(self, now: Moment) -> Bool {
+  @status is :expired or (@status is :queued and @sequence?.has_ended(now) == true)
 }
 
 // The record of one time that a command's frame was handed to the antenna.

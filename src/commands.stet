@@ -5,6 +5,7 @@ import server/http { Created, Reply, Request, Response, SignedIn }
 import server/saved_state { Tx }
 import server/verbs { Verbs }
 import ./command { Arguments, Command, Name, Send, Sequence, StateName, bulk_cpu, state_name }
+import ./expiry
 import ./state { State, admin_role, database }
 
 pub fn add_routes(edit router: http.Router<Text>) {
@@ -26,6 +27,7 @@ pub data CommandView {
   acknowledged_at: Moment?,
   sequence_id: Text?,
   not_before: Moment?,
+  expires_at: Moment?,
 }
 
 pub CommandView is Json { writes_null = true }
@@ -43,6 +45,7 @@ pub fn view(id: Str, command: Command) -> CommandView {
     acknowledged_at: if status is :acknowledged(_, at) { at } else { none },
     sequence_id: sequence?.id,
     not_before: sequence?.not_before,
+    expires_at: sequence?.expires_at,
   }
 }
 
@@ -62,6 +65,7 @@ pub fn add(edit state: State, edit tx: Tx, new: NewCommand, sequence: Sequence?)
     sequence,
   }
 
+  expiry.make_room_for(edit state, edit tx, command.operator)
   id = tx.new_id()
   state.enqueue(id, command)
   view(id, command)
@@ -75,11 +79,12 @@ fn create(caller: SignedIn<Text>, request: Request, new: NewCommand) -> Response
 
 fn cancel(caller: SignedIn<Text>, request: Request, id: Str) -> Response {
   database.write(request, caller, (state, tx) => {
-    operator = error.found(state.commands.get(id)).operator
-    if operator != caller_email(tx) and tx.role < admin_role {
+    command = error.found(state.commands.get(id))
+    if command.operator != caller_email(tx) and tx.role < admin_role {
       fail error.forbidden("Another operator queued that command.", code: "not_yours")
     }
 
+    if command.has_expired(tx.now) { fail error.conflict("It has expired.", code: "expired") }
     if not state.cancel(id) {
       fail error.conflict("It has already been sent.", code: "already_sent")
     }

@@ -88,20 +88,32 @@ pub fn queue(operator: TestClient, name: Str) -> Text {
 pub fn desk_time() -> Moment { Moment.from_ms(checkpoint().at) }
 
 data Named is Json { name: Text }
-data SequenceBody is Json { commands: List<Named>, not_before: Moment? }
+data SequenceBody is Json { commands: List<Named>, not_before: Moment?, expires_at: Moment? }
 
-// `due_in` is how far ahead its `not_before` is.
-pub fn try_sequence(operator: TestClient, names: [Text], due_in: Duration? = none) -> Reply {
+// The durations say how far ahead its `not_before` and its `expires_at` are.
+pub fn try_sequence(
+  operator: TestClient,
+  names: [Text],
+  due_in: Duration? = none,
+  expires_in: Duration? = none,
+) -> Reply {
+  now = desk_time()
   body = SequenceBody {
     commands: names.map(name => Named { name }),
-    not_before: due_in.map(delay => desk_time() + delay),
+    not_before: due_in.map(delay => now + delay),
+    expires_at: expires_in.map(delay => now + delay),
   }
 
   operator.post("/sequences", json.encode(body))
 }
 
-pub fn queue_sequence(operator: TestClient, names: [Text], due_in: Duration? = none) -> Reply {
-  reply = try_sequence(operator, names, due_in)
+pub fn queue_sequence(
+  operator: TestClient,
+  names: [Text],
+  due_in: Duration? = none,
+  expires_in: Duration? = none,
+) -> Reply {
+  reply = try_sequence(operator, names, due_in, expires_in)
   expect reply.status() == 201
   reply
 }

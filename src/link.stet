@@ -6,6 +6,7 @@ import server/http { Request, Response, SignedIn, Staff }
 import server/verbs { Verbs }
 import ./command { bulk_cpu }
 import ./commands { caller_email }
+import ./expiry
 import ./state { GivenUp, State, database }
 import ./window { Window, WindowSize }
 
@@ -71,6 +72,7 @@ data ResetView is Json { link: format.Flat<LinkView>, abandoned: List<Text>, can
 fn reset(caller: Staff<Text>, request: Request, wanted: Reset) -> Response {
   database.write(request, caller, (state, tx) => {
     (admin, old_counter) = (caller_email(tx), window.counter_of(state.window.next_serial))
+    expiry.expire_begun(edit state, edit tx)
     GivenUp { abandoned, canceled } = state.reset(wanted.next_counter)
     tx.log_after_commit(
       "link reset admin={admin} old_next_counter={old_counter} next_counter={wanted.next_counter}"

@@ -16,6 +16,7 @@ import ./admins
 import ./antenna
 import ./antenna_keys
 import ./commands
+import ./expiry
 import ./link
 import ./operators
 import ./sequences
@@ -63,6 +64,7 @@ fn main() {
       http.serve(host, port, http_config, sign_in, http.coded_errors, router => {
         add_routes(edit router)
         router.background(() => accounts.mail_codes(relay, sender))
+        router.background(() => expiry.run())
       }, store: database.upkeep())
     })
   }

@@ -8,6 +8,7 @@ import server/http { Request, Response, Staff }
 import server/members
 import server/verbs { Verbs }
 import ./command { bulk_cpu }
+import ./expiry
 import ./state { database }
 
 pub fn add_routes(edit router: http.Router<Text>) {
@@ -45,6 +46,7 @@ fn withdraw(caller: Staff<Text>, request: Request, email: http.WithSlashes) -> R
   database.write(request, caller, (state, tx) => {
     address = email.text.lower_ascii()
     _ = error.found(state.approved.get(address))
+    expiry.expire_all_of(edit state, edit tx, address)
     state.withdraw(address)
     email_codes.end_all(edit tx, address, database)
     if account_of(tx.members, address) is some(member) {

@@ -16,13 +16,23 @@ pub fn add_routes(edit router: http.Router<Text>) {
 type NewCommands = List<NewCommand> where 1 <= it.size <= 100
 
 // Unlike a Moment, a Timestamp refuses a time that RFC 3339 can't write in UTC.
-data NewSequence is Json { commands: NewCommands, not_before: Timestamp? }
+data NewSequence is Json { commands: NewCommands, not_before: Timestamp?, expires_at: Timestamp? }
 data SequenceView is Json { id: Text, commands: List<CommandView> }
 
 // The commands are queued in one change, so no other's id comes between theirs.
 fn create(caller: SignedIn<Text>, request: Request, new: NewSequence) -> Response {
   database.write(request, caller, (state, tx) => {
-    sequence = Sequence { id: tx.new_id(), not_before: new.not_before.map(it => it.moment()) }
+    sequence = Sequence {
+      id: tx.new_id(),
+      not_before: new.not_before.map(it => it.moment()),
+      expires_at: new.expires_at.map(it => it.moment()),
+    }
+
+    // This is inside the write, so that a late retry still gets the first reply.
+    if sequence.has_ended(max(tx.now, sequence.not_before else tx.now)) {
+      fail error.bad_request("expires_at has to be later than now and than not_before.")
+    }
+
     views = new.commands.map(wanted => commands.add(edit state, edit tx, wanted, sequence))
     Created(SequenceView { id: sequence.id, commands: views }).respond()
   })

@@ -162,7 +162,9 @@ test "a sequence that has begun goes first, and one that falls due takes its pla
     expect states_of(admin, sequence) == "acknowledged, acknowledged, acknowledged"
     expect column(admin.get("/sequences/{id}"), "sequence_id") == "{id}, {id}, {id}"
     shown = admin.get("/commands/{single}")
-    for field in ["sequence_id", "not_before"] { expect shown.json_at(field) == "null" }
+    for field in ["sequence_id", "not_before", "expires_at"] {
+      expect shown.json_at(field) == "null"
+    }
   })
 }
 
@@ -206,7 +208,7 @@ fn with_time(field: Str, time: Str) -> Text {
 }
 
 test "a time needs its zone, and is shown in UTC" {
-  field = "not_before"
+  field = each("not_before", "expires_at")
   with_server(() => {
     admin = log_in("admin")
     for bad in [

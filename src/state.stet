@@ -8,6 +8,9 @@ import ./window { Frame, Serial, Window }
 
 pub const admin_role = 1
 
+// How many queued commands an operator may have.
+const max_waiting = 1_000
+
 pub data CommandIndexes { state: store.Index<Text>, sequence: store.Index<Text> }
 
 pub CommandIndexes is store.Indexes<Text, Command> {
@@ -29,12 +32,17 @@ fn Waiting.of(command: Command) -> Waiting {
   Waiting { operator: command.operator, sequence: command.sequence }
 }
 
-pub data QueueIndexes { operator: store.Index<Text>, sequence: store.Index<Text> }
+pub data QueueIndexes {
+  operator: store.Index<Text>,
+  sequence: store.Index<Text>,
+  expiry: store.Due,
+}
 
 pub QueueIndexes is store.Indexes<Text, Waiting> {
   fn add_keys(edit self, _id: Text, waiting: Waiting) {
     @operator.add(waiting.operator)
     if waiting.sequence is some(sequence) { @sequence.add(sequence.id) }
+    @expiry.add(waiting.sequence?.expires_at)
   }
 }
 
@@ -59,7 +67,7 @@ pub type State {
 
   // The sequence of the last command that took a counter, if it had one. No other sequence that has
   // begun still has queued commands.
-  begun: Text? = none,
+  pub readonly begun: Text? = none,
 
   // Every send and resend in the order that they went out, which is by batch and then by serial.
   pub readonly sends: store.Table<(Int, Serial), Send, store.OnDisk, SendIndexes> = store.Table(),
@@ -94,6 +102,8 @@ pub fn State.is_halted(self) -> Bool { @forgotten_batch is not none }
 pub fn State.command_of(self, id: Str) -> Command {
   @commands.get(id) else panic("a command is never removed")
 }
+
+fn State.waiting(self, id: Str) -> Waiting { @queue.get(id) else panic("it's in the queue") }
 
 pub spec fn State.status_of(self, id: Text) -> Status? { @commands.row(id)?.status }
 
@@ -138,6 +148,10 @@ pub proof fn sent_commands_fit_window(state: State, ids: [Text]) {
   claim ids.size <= state.window.size
 
   pigeonhole(ids, id => id, state.window.pending.map(frame => frame.command_id))
+}
+
+pub fn State.has_room_for(self, email: Str) -> Bool {
+  @queue.count_by(it => it.operator, email) < max_waiting
 }
 
 pub fn State.enqueue(edit self, id: Str, take command: Command) {
@@ -191,8 +205,8 @@ fn State.queued_in(self, sequence_id: Str?) -> List<Text> {
   @queue.all_with_key(it => it.sequence, sequence_id else return []).keys()
 }
 
-// Cancels a command, and any others of its sequence that are queued. Returns false if it has been
-// sent, since the spacecraft may already have it.
+// Cancels a command, and any others of its sequence that are queued. Returns false if it has
+// expired, or has been sent, since the spacecraft may already have it.
 pub fn State.cancel(edit self, id: Str) -> Bool {
   spec was = old self
   claim result == (was.status_of(id) is some(:queued | :canceled))
@@ -244,6 +258,29 @@ pub fn State.withdraw(edit self, email: Str) {
   @cancel_all_of(email)
 }
 
+pub fn State.expiry_times(self) -> store.Times<Text> { @queue.times(it => it.expiry) }
+
+// Returns the ids of an address's sequences that have ended, and still have queued commands.
+pub fn State.ended_sequences_of(self, email: Str, now: Moment) -> List<Text> {
+  waiting = @queue.all_with_key(it => it.operator, email).values()
+  var ids = waiting.filter_map(it => if it.sequence?.has_ended(now) == true {
+    it.sequence?.id
+  } else {
+    none
+  })
+
+  ids.dedup()
+  ids
+}
+
+// Expires a sequence's queued commands if it has ended. Returns their ids, each with who queued it.
+pub fn State.expire(edit self, sequence_id: Str?, now: Moment) -> List<(Text, Text)> {
+  ids = @queued_in(sequence_id).filter(id => @waiting(id).sequence?.has_ended(now) == true)
+  expired = ids.map(id => (id, @waiting(id).operator))
+  @set_statuses(ids, :expired)
+  expired
+}
+
 // Whether each frame that has gone out since `before` has a new record in the latest batch.
 spec fn State.has_recorded_sends_since(self, before: State) -> Bool {
   every frame in @window.pending {
@@ -256,7 +293,7 @@ spec fn State.has_recorded_sends_since(self, before: State) -> Bool {
 fn may_follow(earlier: Status, later: Status) -> Bool {
   earlier == later or match later {
     :queued => false
-    :canceled | :sent(_) => earlier is :queued
+    :canceled | :expired | :sent(_) => earlier is :queued
     :acknowledged(counter, _) | :abandoned(counter) => earlier == :sent(counter)
   }
 }
@@ -316,7 +353,7 @@ pub State is saved_state.Stored {
     is_within_quota = commands.all_new_values(
       before.commands,
       command => command.operator,
-      operator => queue.count_by(it => it.operator, operator) <= 1_000,
+      operator => queue.count_by(it => it.operator, operator) <= max_waiting,
     )
 
     tx.guard_rule(

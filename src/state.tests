@@ -60,12 +60,12 @@ test "only an admin changes who is approved" {
 }
 
 test "a command's state only moves forward, and its counter stays" {
-  status = each(Status.queued, :canceled, :sent(1), :acknowledged(1, Moment.epoch()))
+  status = each(Status.queued, :canceled, :expired, :sent(1), :acknowledged(1, Moment.epoch()))
   expect broken_rule(state => state.set_status("sent", status))
     == "a command's state only moves forward, and its counter stays"
 }
 
-test "the only steps are canceling, sending, and acknowledging or abandoning the counter that was sent" {
+test "the only steps are canceling, expiring, sending, and acknowledging or abandoning the counter that was sent" {
   now = Moment.epoch()
   statuses = [
     Status.queued,
@@ -76,8 +76,9 @@ test "the only steps are canceling, sending, and acknowledging or abandoning the
     :acknowledged(1, now),
     :abandoned(0),
     :abandoned(1),
+    :expired,
   ]
-  steps = [(0, 1), (0, 2), (0, 3), (2, 4), (3, 5), (2, 6), (3, 7)]
+  steps = [(0, 1), (0, 2), (0, 3), (2, 4), (3, 5), (2, 6), (3, 7), (0, 8)]
   for from, earlier in statuses {
     for to, later in statuses {
       expect may_follow(earlier, later) == (from == to or steps.has((from, to)))

@@ -5,6 +5,7 @@ part of state
 spec fn State.is_ready(self, id: Text, now: Moment) -> Bool {
   @queue.row(id) is some(waiting)
     and (@has_begun(id) or (waiting.sequence?.not_before else now) <= now)
+    and not (waiting.sequence?.expires_at is some(end) and end <= now)
 }
 
 // Whether the command is queued in the sequence that has begun.
@@ -31,12 +32,12 @@ fn State.next_in_line(self, count: Int, now: Moment) -> List<Text> {
     }
   }
 
-  var ids = @queued_in(@begun)
+  var ids = @queued_in(@begun).filter(id => @waiting(id).sequence?.has_ended(now) != true)
   ids.truncate(max(count, 0))
   for row in @queue.all() {
     if ids.size >= count { break }
     if row.value().sequence is some(sequence)
-        and (sequence.id == @begun or sequence.is_early(now)) {
+        and (sequence.id == @begun or sequence.is_early(now) or sequence.has_ended(now)) {
       continue
     }
 
