@@ -36,15 +36,17 @@ data FrameView is Json {
 
 data Batch is Json { batch: Int, frames: List<FrameView> }
 
+type Answer = batch(Batch) | halted | stale
+
 // This uses `change` and not `write`, which would answer a repeated idempotency key with the first
 // reply. Its frames would then go out unrecorded, and even if they had since been acknowledged.
 fn fetch(caller: SignedIn<Text>, wanted: Fetch) -> Batch {
   // Nothing goes out until it has been saved.
   claim if succeeds {
-    any saved_state.Database<State>.change<Batch?>(_, _) returned saved { saved == some(result) }
+    any saved_state.Database<State>.change<Answer>(_, _) returned saved { saved == :batch(result) }
   }
 
-  batch = database.change(rules.caller(caller), (state, tx) => {
+  answer = database.change(rules.caller(caller), (state, tx) => {
     if wanted.last_batch > state.last_batch + max_batches_ahead {
       fail error.bad_request("last_batch is too far ahead of the desk's.")
     }
@@ -52,8 +54,8 @@ fn fetch(caller: SignedIn<Text>, wanted: Fetch) -> Batch {
     expiry.expire_begun(edit state, edit tx)
     was_halted = state.is_halted()
     next = next_batch(edit state, wanted, tx.now)
-    if next is none { tx.allow_when_full() }
-    if next is none and not was_halted {
+    if next is not :batch(_) { tx.allow_when_full() }
+    if next is :halted and not was_halted {
       tx.log_after_commit(
         "link halted last_batch={wanted.last_batch} desk_batch={state.last_batch}"
       )
@@ -63,7 +65,12 @@ fn fetch(caller: SignedIn<Text>, wanted: Fetch) -> Batch {
   })
 
   // Failing inside the change would undo the halt.
-  reply = batch else fail error.conflict("An admin has to reset the link.", code: "halted")
+  reply = match take answer {
+    :batch(batch) => batch
+    :halted => fail error.conflict("An admin has to reset the link.", code: "halted")
+    :stale => fail error.conflict("A sent command is past its expires_at.", code: "stale")
+  }
+
   for frame in reply.frames {
     logging.log(
       :info,
@@ -76,21 +83,23 @@ fn fetch(caller: SignedIn<Text>, wanted: Fetch) -> Batch {
   reply
 }
 
-// Returns none if the link is halted.
-fn next_batch(edit state: State, wanted: Fetch, now: Moment) -> Batch? {
+fn next_batch(edit state: State, wanted: Fetch, now: Moment) -> Answer {
   spec was = old state
 
   // A fetch that's ahead of the desk halts the link. It gets nothing, and nor does any later one.
   claim state.is_halted() == (was.is_halted() or wanted.last_batch > was.last_batch)
-  claim (result is none) == state.is_halted()
-  claim if result is none { State.send_frames never called }
+  claim (result is :halted) == state.is_halted()
+
+  // Otherwise it gets nothing only while a command is stale.
+  claim (result is :stale) == (not state.is_halted() and was.window.is_stale(now))
+  claim if result is not :batch(_) { State.send_frames never called }
 
   // The reply has just what was recorded as sent, in the same order.
-  claim if result is some(reply) {
+  claim if result is :batch(reply) {
     State.send_frames.calls.size == 1 and reply.batch == state.last_batch
   }
 
-  claim if result is some(reply) {
+  claim if result is :batch(reply) {
     any State.send_frames(_, seen, at) returned sends {
       seen == wanted.last_batch
         and at == now
@@ -104,7 +113,7 @@ fn next_batch(edit state: State, wanted: Fetch, now: Moment) -> Batch? {
   }
 
   // The spacecraft is told what the operator queued, and nothing else.
-  claim if result is some(reply) {
+  claim if result is :batch(reply) {
     every frame in reply.frames {
       state.commands.row(frame.command_id) is some(command)
         and (frame.name, frame.arguments, frame.operator)
@@ -113,7 +122,8 @@ fn next_batch(edit state: State, wanted: Fetch, now: Moment) -> Batch? {
   }
 
   state.halt_if_behind(wanted.last_batch)
-  if state.is_halted() { return none }
+  if state.is_halted() { return :halted }
+  if not state.window.stale_counters(now).is_empty() { return :stale }
 
   frames = state.send_frames(wanted.last_batch, now).map(send => {
     Send { counter, command_id, operator, is_resend, .. } = send
@@ -121,7 +131,7 @@ fn next_batch(edit state: State, wanted: Fetch, now: Moment) -> Batch? {
     FrameView { counter, command_id, name, arguments, operator, is_resend }
   })
 
-  Batch { batch: state.last_batch, frames }
+  :batch(Batch { batch: state.last_batch, frames })
 }
 
 data Acknowledgements is Json { counters: List<u16> }

@@ -21,21 +21,23 @@ data LinkView is Json {
   resend_after_seconds: Int,
   next_counter: u16,
   unacknowledged: List<u16>,
+  stale: List<u16>,
   is_halted: Bool,
 }
 
-fn view(state: State) -> LinkView {
+fn view(state: State, now: Moment) -> LinkView {
   current = state.window
   LinkView {
     window_size: current.size,
     resend_after_seconds: current.resend_after.seconds(),
     next_counter: window.counter_of(current.next_serial),
     unacknowledged: current.pending.map(frame => frame.counter()),
+    stale: current.stale_counters(now),
     is_halted: state.is_halted(),
   }
 }
 
-fn show(_: SignedIn<Text>) -> LinkView { view(database.state()) }
+fn show(_: SignedIn<Text>) -> LinkView { view(database.state(), Clock.now()) }
 
 type ResendSeconds = Int where 1 <= it <= 86_400
 
@@ -47,7 +49,7 @@ data Changes is Json {
 }
 
 fn configure(caller: Staff<Text>, request: Request, changes: Changes) -> Response {
-  database.write(request, caller, (state, _) => {
+  database.write(request, caller, (state, tx) => {
     if changes.first_counter is some(counter) {
       if state.last_batch > 0 {
         fail error.conflict("Frames have already been sent.", code: "already_started")
@@ -62,7 +64,7 @@ fn configure(caller: Staff<Text>, request: Request, changes: Changes) -> Respons
       fail error.conflict("The unacknowledged frames wouldn't fit.", code: "window_in_use")
     }
 
-    http.json_of(200, view(state))
+    http.json_of(200, view(state, tx.now))
   })
 }
 
@@ -80,6 +82,6 @@ fn reset(caller: Staff<Text>, request: Request, wanted: Reset) -> Response {
 
     for id in abandoned { tx.log_after_commit("command abandoned command={id}") }
     for id in canceled { tx.log_after_commit("command canceled command={id}") }
-    http.json_of(200, ResetView { link: format.Flat(view(state)), abandoned, canceled })
+    http.json_of(200, ResetView { link: format.Flat(view(state, tx.now)), abandoned, canceled })
   })
 }

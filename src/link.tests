@@ -19,7 +19,7 @@ test "the admin's settings outlast a restart, and counters wrap from the first o
     wait(5s)
     expect antenna.counters() == [65_535, 1]
     expect admin.get("/link").body
-      == `{"window_size":3,"resend_after_seconds":5,"next_counter":2,"unacknowledged":[65535,1],"is_halted":false}`
+      == `{"window_size":3,"resend_after_seconds":5,"next_counter":2,"unacknowledged":[65535,1],"stale":[],"is_halted":false}`
   })
 }
 

@@ -30,7 +30,8 @@ test "a restored desk doesn't repeat a command that was acknowledged after the b
 
     expect admin.post("/commands/{id}/cancel", "").status() == 200
     next = queue(admin, "B")
-    link = `"window_size":8,"resend_after_seconds":30,"next_counter":1,"unacknowledged":[]`
+    link =
+      `"window_size":8,"resend_after_seconds":30,"next_counter":1,"unacknowledged":[],"stale":[]`
     expect reset_link(admin, 1).body
       == "\{{link},\"is_halted\":false,\"abandoned\":[],\"canceled\":[]}"
     expect summary(antenna.fetch_after(1)) == "2: B 1"

@@ -4,7 +4,7 @@ part uplink
 import server/saved_state { Tx }
 import server/store
 import ./command { Command, Send, Sequence, Status, state_name }
-import ./window { Frame, Serial, Window }
+import ./window { Frame, Serial, Unsent, Window }
 
 pub const admin_role = 1
 

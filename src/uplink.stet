@@ -66,6 +66,9 @@ pub fn State.send_frames(edit self, batch_seen: Int, now: Moment) -> List<Send> 
   // A desk that has forgotten a batch can't tell what the spacecraft already has.
   proved require batch_seen <= @last_batch and not @is_halted()
 
+  // A stale frame can't be resent, and nothing may overtake it.
+  proved require not @window.is_stale(now)
+
   spec was = old self
   spec kept = was.window.pending.size
   spec is_late = any frame in was.window.pending {
@@ -174,7 +177,10 @@ pub fn State.send_frames(edit self, batch_seen: Int, now: Moment) -> List<Send> 
   }
 
   first_new = @window.next_serial
-  waiting = @next_in_line(@window.room(), now)
+  waiting = @next_in_line(@window.room(), now).map(id => {
+    Unsent { command_id: id, expires_at: @waiting(id).sequence?.expires_at }
+  })
+
   frames = @window.offer(waiting, now, missed_last_offer: batch_seen != @last_batch)
   if not frames.is_empty() { @last_batch += 1 }
 

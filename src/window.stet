@@ -10,7 +10,10 @@ pub type Serial = Int where it >= 0
 // This is far below 65536, so a late acknowledgement isn't mistaken for one of a newer frame.
 pub type WindowSize = Int where 1 <= it <= 256
 
-pub data Frame { serial: Serial, command_id: Text, sent_at: Moment }
+// A command that has no frame yet.
+pub data Unsent { command_id: Text, expires_at: Moment? = none }
+
+pub data Frame { serial: Serial, command_id: Text, sent_at: Moment, expires_at: Moment? = none }
 
 pub fn counter_of(serial: Serial) -> u16 { u16(serial % 65_536) }
 
@@ -93,6 +96,19 @@ fn Frame.is_overdue(self, now: Moment, resend_after: Duration) -> Bool {
   now - @sent_at >= resend_after or now < @sent_at
 }
 
+// Whether a pending frame is too late to resend.
+pub spec fn Window.is_stale(self, now: Moment) -> Bool {
+  any frame in @pending { frame.expires_at is some(end) and end <= now }
+}
+
+// Returns the counters of the pending frames that are too late to resend, oldest first.
+pub fn Window.stale_counters(self, now: Moment) -> List<u16> {
+  claim result.is_empty() == not @is_stale(now)
+
+  stale = @pending.filter(frame => frame.expires_at is some(end) and now >= end)
+  stale.map(frame => frame.counter())
+}
+
 // Returns the frames to transmit now, in order: any resends, and then a new frame for as many of
 // the `waiting` commands as fit.
 //
@@ -101,7 +117,7 @@ fn Frame.is_overdue(self, now: Moment, resend_after: Duration) -> Bool {
 // transmitted and would be overtaken by the new ones.
 pub fn Window.offer(
   edit self,
-  waiting: [Text],
+  waiting: [Unsent],
   now: Moment,
   missed_last_offer: Bool,
 ) -> List<Frame> {
@@ -125,7 +141,8 @@ pub fn Window.offer(
 
   claim every i in kept..@pending.size {
     @pending[i].serial == was.next_serial + i - kept
-      and @pending[i].command_id == waiting[i - kept]
+      and @pending[i].command_id == waiting[i - kept].command_id
+      and @pending[i].expires_at == waiting[i - kept].expires_at
       and @pending[i].sent_at == now
   }
 
@@ -139,7 +156,8 @@ pub fn Window.offer(
   goes_back = missed_last_offer or @pending.any(frame => frame.is_overdue(now, @resend_after))
   resent = if goes_back { @pending.map(frame => Frame { ..frame, sent_at: now }) } else { [] }
   added = List.filled_by(min(waiting.size, @room()), i => {
-    Frame { serial: @next_serial + i, command_id: waiting[i], sent_at: now }
+    Unsent { command_id, expires_at } = waiting[i]
+    Frame { serial: @next_serial + i, command_id, sent_at: now, expires_at }
   })
 
   if goes_back { @pending = resent }

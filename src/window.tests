@@ -2,7 +2,8 @@ fn at(seconds: Int) -> Moment { Moment.epoch() + 1s * seconds }
 
 // Offers up to `waiting` new commands, and returns the counters that go out.
 fn Window.counters(edit self, waiting: Size, seconds: Int, missed: Bool = false) -> List<u16> {
-  @offer(List.filled_by(waiting, i => "{i}"), at(seconds), missed).map(frame => frame.counter())
+  @offer(List.filled_by(waiting, i => Unsent { command_id: "{i}" }), at(seconds), missed)
+    .map(frame => frame.counter())
 }
 
 test "the window fills, and slides only when its oldest frame is acknowledged" {
