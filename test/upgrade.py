@@ -1,15 +1,22 @@
 #!/usr/bin/env python3
-"""Starts the built server on data from the release that kept commands in memory and had no queue.
+"""Starts the built server on data from earlier releases.
 
-A build of commit 0095f62 wrote the archive. Its admin set `window_size` to 1 and queued A, B and C,
-and A went out in batch 1 and was acknowledged. The key and the session were then ended.
+Each archive was written by a build of the commit in its name. Its admin set `window_size` to 1 and
+queued A, B and C, and A went out in batch 1 and was acknowledged. The key and the session were
+ended last.
+- 0095f62 kept commands in memory and had no queue.
+- 8ef8904 had no sequences and no index of states. There B has gone out too, in batch 2. The archive
+  leaves out store/room, which is only reserved space.
 """
 import pathlib
 import shutil
 
 from desk import ADMIN, call, running, set_up_team
 
-ARCHIVE = pathlib.Path(__file__).with_name("data-0095f62.tar.gz")
+
+def unpack(commit):
+    shutil.rmtree("data", ignore_errors=True)
+    shutil.unpack_archive(pathlib.Path(__file__).with_name(f"data-{commit}.tar.gz"))
 
 
 def fetch(key, last_batch):
@@ -18,7 +25,7 @@ def fetch(key, last_batch):
 
 
 # The commands that were waiting go out.
-shutil.unpack_archive(ARCHIVE)
+unpack("0095f62")
 with running():
     admin, key, _ = set_up_team()
     assert call(admin, "GET", "/link")["is_halted"] is False
@@ -27,9 +34,26 @@ with running():
     assert fetch(key, 2) == (3, [("C", 2)])
 
 # Or they're canceled, if their admin is removed by the same start.
-shutil.rmtree("data")
-shutil.unpack_archive(ARCHIVE)
+unpack("0095f62")
 with running(ADMIN_EMAIL="bo@example.edu", REMOVE_ADMIN=ADMIN["email"]):
     bo = call(None, "POST", "/login", {**ADMIN, "email": "bo@example.edu"})["token"]
     states = [(command["name"], command["state"]) for command in call(bo, "GET", "/commands")["commands"]]
     assert states == [("C", "canceled"), ("B", "canceled"), ("A", "acknowledged")]
+
+# Commands from before there were sequences are found by their state, and carry on.
+unpack("8ef8904")
+with running():
+    admin, key, _ = set_up_team()
+    for state, name in [("acknowledged", "A"), ("sent", "B"), ("queued", "C")]:
+        [command] = call(admin, "GET", f"/commands?state={state}")["commands"]
+        assert command["name"] == name
+        assert [command[field] for field in ("sequence_id", "not_before", "expires_at")] == [None] * 3
+    assert call(admin, "GET", "/link")["stale"] == []
+    call(key, "POST", "/antenna/acknowledge", {"counters": [1]})
+    assert fetch(key, 2) == (3, [("C", 2)])
+
+# The old queue's rows still say whose they are.
+unpack("8ef8904")
+with running(ADMIN_EMAIL="bo@example.edu", REMOVE_ADMIN=ADMIN["email"]):
+    bo = call(None, "POST", "/login", {**ADMIN, "email": "bo@example.edu"})["token"]
+    assert [command["name"] for command in call(bo, "GET", "/commands?state=canceled")["commands"]] == ["C"]
