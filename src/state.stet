@@ -298,6 +298,15 @@ fn may_follow(earlier: Status, later: Status) -> Bool {
   }
 }
 
+// Whether the command before this one in its sequence, if there is one, went out on the counter
+// before, and hasn't been abandoned.
+fn State.is_in_turn(self, send: Send, sequence: Sequence) -> Bool {
+  rows = @commands.all_with_key(it => it.sequence, sequence.id)
+  rows.before(send.command_id).reversed().limit(1).values().all(previous => {
+    previous.status is (:sent(counter) | :acknowledged(counter, _)) and counter +% 1 == send.counter
+  })
+}
+
 // Whether each serial that has been given out since `earlier` belongs to a pending frame.
 fn skips_no_serial(earlier: Window, later: Window) -> Bool {
   added = later.next_serial - earlier.next_serial
@@ -410,6 +419,39 @@ pub State is saved_state.Stored {
     })
 
     tx.guard_rule("a send is of an unacknowledged command, and its record stays", is_true_record)
+
+    is_in_time = sends.all_changes(before.sends, (_, _, now) => {
+      send = now else return true
+      commands.get(send.command_id)?.sequence?.has_ended(tx.now) != true
+    })
+
+    tx.guard_rule("nothing is sent at or after its expires_at", is_in_time)
+
+    is_due = sends.all_changes(before.sends, (_, _, now) => {
+      send = now else return true
+      sequence = before.queue.get(send.command_id)?.sequence else return true
+      sequence.id == before.begun or not sequence.is_early(tx.now)
+    })
+
+    tx.guard_rule("a sequence never begins before its not_before", is_due)
+
+    is_unbroken = sends.all_changes(before.sends, (_, _, now) => {
+      send = now else return true
+      sequence = before.queue.get(send.command_id)?.sequence else return true
+      after.is_in_turn(send, sequence)
+    })
+
+    tx.guard_rule("a sequence goes out from its start, on consecutive counters", is_unbroken)
+
+    expires_on_time = commands.all_changes(before.commands, (_, was, now) => {
+      if was?.status != :queued or now?.status == :queued { return true }
+      (now?.status == :expired) == (was?.sequence?.has_ended(tx.now) == true)
+    })
+
+    tx.guard_rule(
+      "a command leaves the queue as expired just if its time has come",
+      expires_on_time,
+    )
 
     // These are proved of every route and job, and never run. Only this file's tests skip them.
     if not tx.skips_proof {

@@ -162,3 +162,51 @@ test "the queue is filled from data that was saved without one" {
   state.fill_queue()
   expect state.queue.all().map(row => (row.key(), row.value().operator)) == [("b", "b"), ("d", "d")]
 }
+
+// Returns the rule that's broken at `second`, if this edit is made then. Commands "a", "b" and "c"
+// are queued as a sequence that runs from second 10 to second 20.
+fn broken_sequence_rule(second: Int, make_edit: fn(edit State)) -> Text? {
+  sequence = Sequence { id: "s", not_before: at(10), expires_at: at(20) }
+  var before = State {}
+  for id in ["a", "b", "c"] { before.enqueue(id, Command { ..ping, sequence }) }
+  var after = copy before, tx = saved_state.fake_tx("admin", at(second), admin_role)
+  make_edit(edit after)
+  saved_state.run_rules(before, after, edit tx)
+  "{(try tx.broken_rule).text()}"
+}
+
+fn at(second: Int) -> Moment { Moment.from_seconds(second) }
+
+test "a sequence is sent only from its not_before until its expires_at" {
+  broken = [9, 10, 19, 20].map(second => {
+    broken_sequence_rule(second, state => _ = state.send_frames(0, at(15)))
+  })
+
+  expect broken[0] == "a sequence never begins before its not_before"
+  expect broken[1] is none and broken[2] is none
+  expect broken[3] == "nothing is sent at or after its expires_at"
+}
+
+test "a sequence goes out from its start, on consecutive counters" {
+  rule = "a sequence goes out from its start, on consecutive counters"
+  skipped = each("a", "b")
+  after_skip = broken_sequence_rule(15, state => {
+    state.set_status(skipped, :canceled)
+    _ = state.send_frames(0, at(15))
+  })
+
+  after_gap = broken_sequence_rule(15, state => {
+    state.set_status("a", :sent(65_534))
+    _ = state.send_frames(0, at(15))
+  })
+
+  expect after_skip == rule and after_gap == rule
+}
+
+test "a command leaves the queue as expired just if its time has come" {
+  rule = "a command leaves the queue as expired just if its time has come"
+  expect broken_sequence_rule(19, state => _ = state.expire("s", at(20))) == rule
+  expect broken_sequence_rule(20, state => _ = state.expire("s", at(20))) is none
+  expect broken_sequence_rule(19, state => _ = state.cancel("a")) is none
+  expect broken_sequence_rule(20, state => _ = state.cancel("a")) == rule
+}
