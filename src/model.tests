@@ -1,19 +1,29 @@
 // Compares the desk's state with a slow, plain model of the spec, over generated passes.
-import ./command { Command }
-import ./state { State }
+import ./command { Command, Sequence }
+import ./state { GivenUp, State }
 import ./window { Window }
 
 // The model has a row for every frame since the last reset, and shares no code with the desk.
-data Row { command_id: Text, sent_at: Int, is_acknowledged: Bool = false }
+data Row { command_id: Text, sent_at: Int, expires_at: Int?, is_acknowledged: Bool = false }
+
+// A sequence's queued commands. One that's queued by itself is a plan with no times.
+data Plan {
+  ids: List<Text>,
+  not_before: Int? = none,
+  expires_at: Int? = none,
+  has_begun: Bool = false,
+}
 
 data Model {
   first_counter: Int,
   size: Int,
-  waiting: List<Text> = [],
+  plans: List<Plan> = [],
   rows: List<Row> = [],
   now: Int = 0,
   is_halted: Bool = false,
   abandoned: List<(Text, Int)> = [],
+  canceled: List<Text> = [],
+  expired: List<Text> = [],
 }
 
 fn Model.counter(self, row: Int) -> Int { (@first_counter + row).floor_mod(65_536) }
@@ -22,10 +32,44 @@ fn Model.window_start(self) -> Int {
   @rows.find_where(row => not row.is_acknowledged) else @rows.size
 }
 
+fn Model.waiting(self) -> List<Text> { @plans.flat_map(plan => plan.ids) }
+
+fn Model.set_clock(edit self, now: Int) {
+  @now = now
+  for edit plan in @plans {
+    if plan.expires_at is some(end) and end <= now { @expired += replace(edit plan.ids, []) }
+  }
+}
+
+fn Model.cancel(edit self, id: Text) {
+  for edit plan in @plans {
+    if plan.ids.has(id) { @canceled += replace(edit plan.ids, []) }
+  }
+}
+
+fn Model.stale(self) -> List<Int> {
+  var counters = List<Int>()
+  for i, row in @rows {
+    if not row.is_acknowledged and row.expires_at is some(end) and end <= @now {
+      counters.push(@counter(i))
+    }
+  }
+
+  counters
+}
+
+fn Model.next_plan(self) -> Int? {
+  @plans.find_where(plan => plan.has_begun and not plan.ids.is_empty())
+    else @plans.find_where(plan => not plan.ids.is_empty() and (plan.not_before else @now) <= @now)
+}
+
 // Returns each frame's counter, its command and whether it's a resend.
 fn Model.fetch(edit self, was_reply_lost: Bool) -> List<(Int, Text, Bool)> {
   var frames = List<(Int, Text, Bool)>()
-  if was_reply_lost or @rows.any(row => not row.is_acknowledged and @now >= row.sent_at + 30) {
+  if was_reply_lost
+      or @rows.any(
+        row => not row.is_acknowledged and not (row.sent_at <= @now < row.sent_at + 30)
+      ) {
     for i in 0..@rows.size {
       if @rows[i].is_acknowledged { continue }
       @rows[i].sent_at = @now
@@ -33,10 +77,12 @@ fn Model.fetch(edit self, was_reply_lost: Bool) -> List<(Int, Text, Bool)> {
     }
   }
 
-  while not @waiting.is_empty() and @rows.size < @window_start() + @size {
-    command_id = @waiting.remove(0)
+  while @rows.size < @window_start() + @size {
+    at = @next_plan() else break
+    @plans[at].has_begun = true
+    command_id = @plans[at].ids.remove(0)
     frames.push((@counter(@rows.size), command_id, false))
-    @rows.push(Row { command_id, sent_at: @now })
+    @rows.push(Row { command_id, sent_at: @now, expires_at: @plans[at].expires_at })
   }
 
   frames
@@ -50,8 +96,8 @@ fn Model.acknowledge(edit self, counter: Int) -> Bool {
   true
 }
 
-// Returns the commands that it abandons.
-fn Model.reset(edit self, next_counter: Int) -> List<Text> {
+// Returns the commands that it abandons, and those that it cancels.
+fn Model.reset(edit self, next_counter: Int) -> (List<Text>, List<Text>) {
   var ids = List<Text>()
   for i in 0..@rows.size {
     if @rows[i].is_acknowledged { continue }
@@ -59,10 +105,13 @@ fn Model.reset(edit self, next_counter: Int) -> List<Text> {
     @abandoned.push((@rows[i].command_id, @counter(i)))
   }
 
+  unsent = @plans.filter(plan => plan.has_begun).flat_map(plan => plan.ids)
+  for id in unsent { @cancel(id) }
+
   @rows = []
   @first_counter = next_counter
   @is_halted = false
-  ids
+  (ids, unsent)
 }
 
 type Few = Int where 1 <= it <= 5
@@ -70,14 +119,30 @@ type Near = Int where -2 <= it <= 5  // a distance from the start of the window
 
 type Step =
   | add(Few)
+  | add_sequence(Few, delay: Few?, length: Few?)  // These times are in tens of seconds.
   | cancel_oldest
+  | cancel_later(Few)
+  | run_expiry_job
   | fetch
   | lose_reply
   | run_ahead(Few)  // A fetch names a later batch, as if the desk had been restored.
   | acknowledge(Near)
   | pause(Few)
+  | set_clock_back(Few)
   | resize(Few)
   | reset(Near)
+
+// Each command has an operator of its own, whose name is its id.
+fn add_command(edit desk: State, sequence: Sequence?) -> Text {
+  id = desk.commands.size().zero_pad(6)
+  queued_at = Moment.epoch()
+  desk.enqueue(id, Command { name: "PING", arguments: [], operator: id, queued_at, sequence })
+  id
+}
+
+fn run_expiry_job(edit desk: State, now: Moment) {
+  for command in desk.commands.all().values() { _ = desk.expire(command.sequence?.id, now) }
+}
 
 test "the desk agrees with the model, across the wrap" (
   before_wrap: Few,
@@ -92,18 +157,31 @@ test "the desk agrees with the model, across the wrap" (
     now = Moment.from_seconds(model.now)
     match step {
       :add(count) => for _ in 0..count {
-        id = desk.commands.size().zero_pad(6)
-        desk.enqueue(id, Command { name: "PING", arguments: [], operator: id, queued_at: now })
+        model.plans.push(Plan { ids: [add_command(edit desk, none)] })
+      }
+      :add_sequence(count, delay, length) => {
+        not_before = delay.map(tens => model.now + 10 * tens)
+        expires_at = length.map(tens => (not_before else model.now) + 10 * tens)
+        sequence = Sequence {
+          id: "{model.plans.size}",
+          not_before: not_before.map(it => Moment.from_seconds(it)),
+          expires_at: expires_at.map(it => Moment.from_seconds(it)),
+        }
 
-        model.waiting.push(id)
+        ids = List.filled_by(count, _ => add_command(edit desk, sequence))
+        model.plans.push(Plan { ids, not_before, expires_at })
       }
-      :cancel_oldest => if not model.waiting.is_empty() {
-        expect desk.cancel(model.waiting.remove(0))
+      :cancel_oldest | :cancel_later(_) => {
+        id = model.waiting().get(if step is :cancel_later(place) { place } else { 0 }) else continue
+        expect desk.cancel(id)
+        model.cancel(id)
       }
+      :run_expiry_job => run_expiry_job(edit desk, now)
       :fetch | :lose_reply => {
+        _ = desk.expire(desk.begun, now)
         desk.halt_if_behind(batch_seen)
         expect desk.is_halted() == model.is_halted
-        if model.is_halted { continue }
+        if model.is_halted or not model.stale().is_empty() { continue }
 
         sends = desk.send_frames(batch_seen, now)
         expect sends.map(send => (Int(send.counter), send.command_id, send.is_resend))
@@ -124,19 +202,31 @@ test "the desk agrees with the model, across the wrap" (
       :reset(distance) => {
         counter = model.counter(model.window_start() + distance)
         batch = max(desk.last_batch, highest_refused)
-        expect desk.reset(u16(counter)).abandoned == model.reset(counter)
-          and desk.last_batch == batch
+        _ = desk.expire(desk.begun, now)
+        GivenUp { abandoned, canceled } = desk.reset(u16(counter))
+        expect (abandoned, canceled) == model.reset(counter) and desk.last_batch == batch
       }
       :acknowledge(distance) => {
         counter = model.counter(model.window_start() + distance)
         expect desk.acknowledge(u16(counter), now) == model.acknowledge(counter)
       }
-      :pause(tens) => model.now += 10 * tens
+      :pause(tens) => model.set_clock(model.now + 10 * tens)
+      :set_clock_back(tens) => {
+        run_expiry_job(edit desk, now)
+        model.set_clock(model.now - 10 * tens)
+      }
       :resize(wanted) => {
         fits = model.rows.size - model.window_start() <= wanted
         expect desk.window.configure(wanted, 30s) == fits
         if fits { model.size = wanted }
       }
+    }
+
+    later = Moment.from_seconds(model.now)
+    expect desk.window.stale_counters(later).map(counter => Int(counter)) == model.stale()
+    for (id, command) in desk.commands.all().to_list() {
+      expect command.has_expired(later) == model.expired.has(id)
+      expect (command.status is :canceled) == model.canceled.has(id)
     }
 
     expect desk.commands.all().values().count(it => it.status is :sent(_)) <= model.size

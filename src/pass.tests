@@ -1,7 +1,10 @@
 // Whole passes through the server, with faults and races.
 import tasks
-import server/scenarios { Reply, wait }
-import ./desk { Antenna, counters_in, log_in, queue, reset_link, summary, with_server }
+import server/scenarios { Reply, move_clock, wait }
+import ./desk {
+  Antenna, cancel, counters_in, log_in, queue, queue_sequence, reset_link, states_of, summary,
+  with_server,
+}
 
 // A spacecraft that fails the test if a frame reaches it ahead of its turn or under another
 // counter.
@@ -110,5 +113,49 @@ test "whatever fails, nothing is sent between a halt and a reset" with scenarios
     expect antenna.fetch_after(0).status() == 409
     expect reset_link(admin, 3).status() == 200
     expect summary(antenna.fetch_after(5)) == "6: A 3"
+  })
+}
+
+test "whatever fails, a sequence arrives unbroken, and nothing of it is sent after it has ended"
+    with scenarios {
+  set_time_limit(5m)
+  with_server(() => {
+    admin = log_in("admin")
+    _ = admin.patch("/link", `{"window_size":1}`)
+    var antenna = Antenna(admin), spacecraft = Spacecraft {}
+    _ = queue_sequence(admin, ["X"], due_in: 10s)
+    sequence = queue_sequence(admin, ["A", "B", "C", "D"], expires_in: 1h)
+    _ = antenna.acknowledge(spacecraft.hear(antenna.fetch()))
+
+    wait(10s)
+    _ = simulate(() => antenna.acknowledge(spacecraft.hear(antenna.fetch())))
+    wait(30s)  // If the acknowledgement was lost, B is now resent.
+    _ = antenna.acknowledge(spacecraft.hear(antenna.fetch()))
+    in_time = copy spacecraft.received
+    expect in_time == ["A", "B"] or in_time == ["A", "B", "C"]
+
+    move_clock(1h)
+    simulate(() => _ = spacecraft.hear(antenna.fetch()))
+    wait(1m)
+    _ = spacecraft.hear(antenna.fetch())
+    expect spacecraft.received == in_time + ["X"]
+    expect states_of(admin, sequence).count("expired") == 4 - in_time.size
+  })
+}
+
+test "a sequence that's canceled during a fetch loses just the commands that haven't gone out"
+    with scenarios {
+  with_server(() => {
+    admin = log_in("admin")
+    _ = admin.patch("/link", `{"window_size":2}`)
+    antenna = Antenna(admin)
+    sequence = queue_sequence(admin, ["A", "B", "C"])
+    last = sequence.text_at("commands.2.id")
+    (canceled, batch) =
+      simulate(only: [], () => tasks.all(() => cancel(admin, last), () => antenna.fetch_after(0)))
+
+    expect canceled.status() == 200
+    expect (summary(batch), states_of(admin, sequence)) is ("0: ", "canceled, canceled, canceled")
+      | ("1: A 0, B 1", "sent, sent, canceled")
   })
 }

@@ -201,7 +201,7 @@ fn State.set_statuses(edit self, ids: [Text], status: Status) {
 }
 
 // Returns the ids of a sequence's queued commands, in order.
-fn State.queued_in(self, sequence_id: Str?) -> List<Text> {
+fn State.queued_in(self, sequence_id: Text?) -> List<Text> {
   @queue.all_with_key(it => it.sequence, sequence_id else return []).keys()
 }
 
@@ -274,7 +274,7 @@ pub fn State.ended_sequences_of(self, email: Str, now: Moment) -> List<Text> {
 }
 
 // Expires a sequence's queued commands if it has ended. Returns their ids, each with who queued it.
-pub fn State.expire(edit self, sequence_id: Str?, now: Moment) -> List<(Text, Text)> {
+pub fn State.expire(edit self, sequence_id: Text?, now: Moment) -> List<(Text, Text)> {
   ids = @queued_in(sequence_id).filter(id => @waiting(id).sequence?.has_ended(now) == true)
   expired = ids.map(id => (id, @waiting(id).operator))
   @set_statuses(ids, :expired)
