@@ -10,6 +10,12 @@ import urllib.request
 ADMIN = {"email": "admin@example.edu", "password": "a long password"}
 ANN = {"email": "ann@example.edu", "password": "another long password"}
 
+WINDOW, QUOTA = 256, 1000
+MEMORY = "512M"  # what README.md asks for
+
+# Control characters take six bytes each in JSON, so this is the largest that a command can be.
+LARGEST = {"name": "N" * 100, "arguments": ["\x01" * 1024] * 32}
+
 
 def read_log():
     with open("server.log") as log:
@@ -34,10 +40,12 @@ def running(**settings):
         server.wait()
 
 
-def call(token, method, path, body=None):
+def call(token, method, path, body=None, idempotency_key=None):
     headers = {"content-type": "application/json"}
     if token:
         headers["authorization"] = f"Bearer {token}"
+    if idempotency_key:
+        headers["idempotency-key"] = idempotency_key
     data = None if body is None else json.dumps(body, separators=(",", ":")).encode()
     request = urllib.request.Request(os.environ["URL"] + path, data, headers, method=method)
     with urllib.request.urlopen(request, timeout=60) as reply:

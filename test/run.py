@@ -3,14 +3,10 @@
 import re
 from concurrent.futures import ThreadPoolExecutor
 
-from desk import ADMIN, ANN, call, counters, read_log, running, set_up_team
+from desk import ADMIN, ANN, LARGEST, MEMORY, QUOTA, WINDOW, call, counters, read_log, running, set_up_team
 
-WINDOW, QUOTA, FIRST_COUNTER = 256, 1000, 65400
-MEMORY = "512M"  # what README.md asks for
+FIRST_COUNTER = 65400
 RESENDS = 20  # The CPU time that a fetch takes varies, so one isn't enough to show that it fits.
-
-# Control characters take six bytes each in JSON, so this is the largest that a command can be.
-LARGEST = {"name": "N" * 100, "arguments": ["\x01" * 1024] * 32}
 
 
 def queue_largest(operator, count):
