@@ -57,6 +57,11 @@ pub data NewCommand is Json { name: Name, arguments: Arguments = [] }
 
 // Queues a command in the caller's name.
 pub fn add(edit state: State, edit tx: Tx, new: NewCommand, sequence: Sequence?) -> CommandView {
+  spec was = old state
+  claim if succeeds and was.is_in_step() {
+    state.is_in_step() and state.has_only_queued_or_expired(was)
+  }
+
   command = Command {
     name: new.name,
     arguments: new.arguments,

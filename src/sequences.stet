@@ -33,7 +33,13 @@ fn create(caller: SignedIn<Text>, request: Request, new: NewSequence) -> Respons
       fail error.bad_request("expires_at has to be later than now and than not_before.")
     }
 
-    views = new.commands.map(wanted => commands.add(edit state, edit tx, wanted, sequence))
+    spec was = state
+    views = new.commands.map(wanted => {
+      invariant if was.is_in_step() { state.is_in_step() and state.has_only_queued_or_expired(was) }
+
+      commands.add(edit state, edit tx, wanted, sequence)
+    })
+
     Created(SequenceView { id: sequence.id, commands: views }).respond()
   })
 }

@@ -4,7 +4,7 @@ part uplink
 import server/saved_state { Tx }
 import server/store
 import ./command { Command, Send, Sequence, Status, state_name }
-import ./window { Frame, Serial, Unsent, Window }
+import ./window { Frame, Serial, Unsent, Window, WindowSize }
 
 pub const admin_role = 1
 
@@ -31,6 +31,8 @@ pub Waiting is store.Row {
 fn Waiting.of(command: Command) -> Waiting {
   Waiting { operator: command.operator, sequence: command.sequence }
 }
+
+fn Waiting.has_ended(self, now: Moment) -> Bool { @sequence?.has_ended(now) == true }
 
 pub data QueueIndexes {
   operator: store.Index<Text>,
@@ -126,12 +128,15 @@ pub spec fn State.has_true_queue(self) -> Bool {
 }
 
 // The queue is true, the window's unacknowledged frames are just the commands whose state is
-// `sent`, with the same counters, and there are none before the first batch. `State.rules` proves
-// that this stays true.
+// `sent`, with the same counters and times of expiry, and there are none before the first batch.
+// `State.rules` proves that this stays true.
 pub spec fn State.is_in_step(self) -> Bool {
   @has_true_queue()
     and (@last_batch > 0 or @window.pending.is_empty())
     and every frame in @window.pending { @status_of(frame.command_id) == :sent(frame.counter()) }
+    and every frame in @window.pending {
+      frame.expires_at == @commands.row(frame.command_id)?.sequence?.expires_at
+    }
     and every id: Text {
       if @status_of(id) is some(:sent(_)) {
         any frame in @window.pending { frame.command_id == id }
@@ -152,6 +157,14 @@ pub proof fn sent_commands_fit_window(state: State, ids: [Text]) {
 
 pub fn State.has_room_for(self, email: Str) -> Bool {
   @queue.count_by(it => it.operator, email) < max_waiting
+}
+
+// Whether the only changes of state since `was` are that commands have been queued or have expired.
+pub spec fn State.has_only_queued_or_expired(self, was: State) -> Bool {
+  every id: Text {
+    @status_of(id) == was.status_of(id)
+      or (was.status_of(id) is none | some(:queued) and @status_of(id) is some(:queued | :expired))
+  }
 }
 
 pub fn State.enqueue(edit self, id: Str, take command: Command) {
@@ -196,12 +209,41 @@ fn State.set_status(edit self, id: Str, status: Status) {
   }
 }
 
+// Whether just these commands have changed since `was`, by leaving the queue with that status.
+spec fn State.has_set(self, ids: [Text], status: Status, was: State) -> Bool {
+  every id: Text {
+    if ids.has(id) {
+      @queue.row(id) is none
+        and was.commands.row(id) is some(command)
+        and @commands.row(id) == Command { ..command, status }
+    } else {
+      @queue.row(id) == was.queue.row(id) and @commands.row(id) == was.commands.row(id)
+    }
+  }
+}
+
 fn State.set_statuses(edit self, ids: [Text], status: Status) {
-  for id in ids { @set_status(id, status) }
+  spec was = old self
+  claim identical(self, State { ..was, commands: @commands, queue: @queue })
+  claim @has_set(ids, status, was)
+
+  for done, id in ids {
+    invariant @has_set(ids[..done], status, was)
+
+    @set_status(id, status)
+  }
 }
 
 // Returns the ids of a sequence's queued commands, in order.
 fn State.queued_in(self, sequence_id: Text?) -> List<Text> {
+  claim every id: Text {
+    result.has(id) == (sequence_id is not none and @queue.row(id)?.sequence?.id == sequence_id)
+  }
+
+  claim every j in 0..result.size {
+    every i in 0..j { result[i] < result[j] }
+  }
+
   @queue.all_with_key(it => it.sequence, sequence_id else return []).keys()
 }
 
@@ -240,7 +282,9 @@ pub fn State.cancel_all_of(edit self, email: Str) {
     }
   }
 
-  @set_statuses(@queue.all_with_key(it => it.operator, email).keys(), :canceled)
+  ids = @queue.all_with_key(it => it.operator, email).keys()
+  prove every id: Text { ids.has(id) == (was.queue.row(id)?.operator == email) }
+  @set_statuses(ids, :canceled)
 }
 
 // Withdraws an address's approval, and cancels its commands that haven't been sent.
@@ -263,19 +307,27 @@ pub fn State.expiry_times(self) -> store.Times<Text> { @queue.times(it => it.exp
 // Returns the ids of an address's sequences that have ended, and still have queued commands.
 pub fn State.ended_sequences_of(self, email: Str, now: Moment) -> List<Text> {
   waiting = @queue.all_with_key(it => it.operator, email).values()
-  var ids = waiting.filter_map(it => if it.sequence?.has_ended(now) == true {
-    it.sequence?.id
-  } else {
-    none
-  })
-
+  var ids = waiting.filter(it => it.has_ended(now)).filter_map(it => it.sequence?.id)
   ids.dedup()
   ids
 }
 
 // Expires a sequence's queued commands if it has ended. Returns their ids, each with who queued it.
 pub fn State.expire(edit self, sequence_id: Text?, now: Moment) -> List<(Text, Text)> {
-  ids = @queued_in(sequence_id).filter(id => @waiting(id).sequence?.has_ended(now) == true)
+  spec was = old self
+  claim identical(self, State { ..was, commands: @commands, queue: @queue })
+  claim @has_set(result.map(it => it.0), :expired, was)
+  claim if was.is_in_step() { @is_in_step() and @has_only_queued_or_expired(was) }
+  claim every id: Text {
+    result.map(it => it.0).has(id)
+      == (sequence_id is not none
+        and was.queue.row(id)?.sequence is some(sequence)
+        and sequence.id == sequence_id
+        and sequence.expires_at is some(end)
+        and end <= now)
+  }
+
+  ids = @queued_in(sequence_id).filter(id => @waiting(id).has_ended(now))
   expired = ids.map(id => (id, @waiting(id).operator))
   @set_statuses(ids, :expired)
   expired
@@ -290,6 +342,11 @@ spec fn State.has_recorded_sends_since(self, before: State) -> Bool {
   }
 }
 
+// Whether `begun` is the sequence of the newest frame.
+spec fn State.has_just_begun(self) -> Bool {
+  @window.pending.last() is some(frame) and @begun == @commands.row(frame.command_id)?.sequence?.id
+}
+
 fn may_follow(earlier: Status, later: Status) -> Bool {
   earlier == later or match later {
     :queued => false
@@ -300,10 +357,10 @@ fn may_follow(earlier: Status, later: Status) -> Bool {
 
 // Whether the command before this one in its sequence, if there is one, went out on the counter
 // before, and hasn't been abandoned.
-fn State.is_in_turn(self, send: Send, sequence: Sequence) -> Bool {
+fn State.is_in_turn(self, sequence: Sequence, id: Str, counter: u16) -> Bool {
   rows = @commands.all_with_key(it => it.sequence, sequence.id)
-  rows.before(send.command_id).reversed().limit(1).values().all(previous => {
-    previous.status is (:sent(counter) | :acknowledged(counter, _)) and counter +% 1 == send.counter
+  rows.before(id).reversed().limit(1).values().all(previous => {
+    previous.status is (:sent(earlier) | :acknowledged(earlier, _)) and earlier +% 1 == counter
   })
 }
 
@@ -427,18 +484,19 @@ pub State is saved_state.Stored {
 
     tx.guard_rule("nothing is sent at or after its expires_at", is_in_time)
 
-    is_due = sends.all_changes(before.sends, (_, _, now) => {
-      send = now else return true
-      sequence = before.queue.get(send.command_id)?.sequence else return true
-      sequence.id == before.begun or not sequence.is_early(tx.now)
+    is_due = queue.all_changes(before.queue, (id, was, _) => {
+      sequence = was?.sequence else return true
+      sequence.id == before.begun
+        or not sequence.is_early(tx.now)
+        or commands.get(id)?.status is not some(:sent(_))
     })
 
     tx.guard_rule("a sequence never begins before its not_before", is_due)
 
-    is_unbroken = sends.all_changes(before.sends, (_, _, now) => {
-      send = now else return true
-      sequence = before.queue.get(send.command_id)?.sequence else return true
-      after.is_in_turn(send, sequence)
+    is_unbroken = queue.all_changes(before.queue, (id, was, _) => {
+      sequence = was?.sequence else return true
+      :sent(counter) = after.command_of(id).status else return true
+      after.is_in_turn(sequence, id, counter)
     })
 
     tx.guard_rule("a sequence goes out from its start, on consecutive counters", is_unbroken)
@@ -458,6 +516,12 @@ pub State is saved_state.Stored {
       proved require if before.is_in_step() { after.is_in_step() }
       proved require if before.is_in_step() { moves_forward }
       proved require if before.is_in_step() { is_true_record }
+      proved require if before.is_in_step() { is_in_time }
+      proved require if before.is_in_step() { is_due }
+      proved require if before.is_in_step() {
+        after.begun == before.begun or after.has_just_begun()
+      }
+
       proved require after.has_recorded_sends_since(before)
     }
   }

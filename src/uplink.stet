@@ -32,9 +32,30 @@ fn State.next_in_line(self, count: Int, now: Moment) -> List<Text> {
     }
   }
 
-  var ids = @queued_in(@begun).filter(id => @waiting(id).sequence?.has_ended(now) != true)
+  var ids = @queued_in(@begun).filter(id => not @waiting(id).has_ended(now))
   ids.truncate(max(count, 0))
   for row in @queue.all() {
+    invariant every id in ids { @is_ready(id, now) }
+    invariant every j in 0..ids.size {
+      every i in 0..j { @is_ahead(ids[i], ids[j]) }
+    }
+
+    invariant every id: Text {
+      if _rest.rows_left().get(id) is not none {
+        every taken in ids { @has_begun(taken) or taken < id }
+      }
+    }
+
+    invariant every id: Text {
+      if @is_ready(id, now) and not ids.has(id) {
+        if @has_begun(id) {
+          ids.size >= count and every taken in ids { @has_begun(taken) and taken < id }
+        } else {
+          _rest.rows_left().get(id) is not none
+        }
+      }
+    }
+
     if ids.size >= count { break }
     if row.value().sequence is some(sequence)
         and (sequence.id == @begun or sequence.is_early(now) or sequence.has_ended(now)) {
@@ -125,6 +146,7 @@ pub fn State.send_frames(edit self, batch_seen: Int, now: Moment) -> List<Send> 
     frame.serial == was.window.next_serial + i - kept
       and frame.sent_at == now
       and was.is_ready(frame.command_id, now)
+      and frame.expires_at == was.queue.row(frame.command_id)?.sequence?.expires_at
       and @status_of(frame.command_id) == :sent(frame.counter())
   }
 
@@ -149,7 +171,18 @@ pub fn State.send_frames(edit self, batch_seen: Int, now: Moment) -> List<Send> 
     }
   }
 
+  claim if was.is_in_step() {
+    if @window.pending.size == kept { @begun == was.begun } else { @has_just_begun() }
+  }
+
   claim if was.is_in_step() { @is_in_step() }
+
+  // Nothing goes out at or after its `expires_at`.
+  claim if was.is_in_step() {
+    every send in result {
+      if @commands.row(send.command_id)?.sequence?.expires_at is some(end) { now < end }
+    }
+  }
 
   // The spacecraft is never sent a command that was canceled, acknowledged or abandoned, or one
   // under a second counter.
@@ -181,61 +214,136 @@ pub fn State.send_frames(edit self, batch_seen: Int, now: Moment) -> List<Send> 
     Unsent { command_id: id, expires_at: @waiting(id).sequence?.expires_at }
   })
 
+  if waiting.last() is some(newest) { @begun = @waiting(newest.command_id).sequence?.id }
   frames = @window.offer(waiting, now, missed_last_offer: batch_seen != @last_batch)
   if not frames.is_empty() { @last_batch += 1 }
 
+  prove @window.pending.size == kept + waiting.size
+  prove every i in 0..frames.size {
+    frames[i] == @window.pending[first + i] and (frames[i].serial < first_new) == (first + i < kept)
+  }
+
+  prove every i in first..@window.pending.size { @window.pending[i] == frames[i - first] }
+  prove every j in 0..waiting.size {
+    every i in 0..j { waiting[i].command_id != waiting[j].command_id }
+  }
+
+  prove every frame in frames {
+    frame.serial < first_new or was.queue.row(frame.command_id) is not none
+  }
+
+  prove if was.is_in_step() {
+    every i in 0..kept {
+      frame = @window.pending[i]
+      was.status_of(frame.command_id) == :sent(frame.counter())
+        and frame.expires_at == was.commands.row(frame.command_id)?.sequence?.expires_at
+        and was.queue.row(frame.command_id) is none
+    }
+  }
+
+  prove every j in 0..frames.size {
+    every i in 0..j { 0 < frames[j].serial - frames[i].serial < @window.size }
+  }
+
+  batch = @record(frames, first_new, now)
+  prove every id: Text {
+    if was.queue.row(id) is none { @commands.row(id) == was.commands.row(id) }
+  }
+
+  proof counters_keep_order(frames, batch, @window.size)
+  batch
+}
+
+proof fn counters_keep_order(frames: [Frame], batch: [Send], size: WindowSize) {
+  require batch.size == frames.size
+  require every i, send in batch { send.counter == frames[i].serial % 65_536 }
+  require every j in 0..frames.size {
+    every i in 0..j { 0 < frames[j].serial - frames[i].serial < size }
+  }
+
+  claim every j in 0..batch.size {
+    every i in 0..j {
+      0 < (Int(batch[j].counter) - batch[i].counter).floor_mod(65_536) < size
+    }
+  }
+}
+
+// Records each frame in the latest batch. Those from the serial `first_new` on are first sends.
+fn State.record(edit self, frames: [Frame], first_new: Serial, now: Moment) -> List<Send> {
+  proved require every j in 0..frames.size {
+    every i in 0..j {
+      frames[i].serial < first_new
+        or frames[j].serial < first_new
+        or frames[i].command_id != frames[j].command_id
+    }
+  }
+
+  spec was = old self
+  claim identical(self, State { ..was, commands: @commands, queue: @queue, sends: @sends })
+  claim @has_recorded(frames, result, first_new, was, now)
+    and @has_marked_sent(frames, first_new, was)
+  claim if was.has_true_queue() { @has_true_queue() }
+
   var batch = List<Send>()
   for done, frame in frames {
-    invariant batch.size == done
-    invariant every id: Text {
-      @commands.row(id)?.operator == was.commands.row(id)?.operator
-    }
-
-    invariant every i, send in batch {
-      send.counter == frames[i].serial % 65_536
-        and send.command_id == frames[i].command_id
-        and send.is_resend == (frames[i].serial < first_new)
-        and send.sent_at == now
-        and was.commands.row(send.command_id)?.operator == send.operator
-    }
-
-    invariant every i, send in batch {
-      key = (@last_batch, frames[i].serial)
-      was.sends.row(key) is none and @sends.row(key) == some(send)
-    }
-
-    invariant every key: (Int, Serial) {
-      @sends.row(key) == was.sends.row(key)
-        or (was.sends.row(key) is none
-          and key.0 == @last_batch
-          and any i in 0..done { frames[i].serial == key.1 })
-    }
-
-    invariant every i in 0..done {
-      frames[i].serial < first_new or @status_of(frames[i].command_id) == :sent(frames[i].counter())
-    }
-
-    invariant every id: Text {
-      (@commands.row(id) == was.commands.row(id) and @queue.row(id) == was.queue.row(id))
-        or any i in 0..done { frames[i].serial >= first_new and frames[i].command_id == id }
-    }
-
+    invariant @has_recorded(frames[..done], batch, first_new, was, now)
+    invariant @has_marked_sent(frames[..done], first_new, was)
     invariant if was.has_true_queue() { @has_true_queue() }
 
     (command_id, counter) = (frame.command_id, frame.counter())
     is_resend = frame.serial < first_new
-    Command { operator, sequence, .. } = @command_of(command_id)
-    if not is_resend {
-      @set_status(command_id, :sent(counter))
-      @begun = sequence?.id
-    }
+    if not is_resend { @set_status(command_id, :sent(counter)) }
 
+    operator = @command_of(command_id).operator
     send = Send { command_id, operator, counter, is_resend, sent_at: now }
     @sends.insert((@last_batch, frame.serial), send)
     batch.push(send)
   }
 
   batch
+}
+
+// Whether `batch` has a record of each frame, and just those have been saved since `was`.
+spec fn State.has_recorded(
+  self,
+  frames: [Frame],
+  batch: [Send],
+  first_new: Int,
+  was: State,
+  now: Moment,
+) -> Bool {
+  batch.size == frames.size
+    and every i, send in batch {
+      key = (@last_batch, frames[i].serial)
+      send.counter == frames[i].serial % 65_536
+        and send.command_id == frames[i].command_id
+        and send.is_resend == (frames[i].serial < first_new)
+        and send.sent_at == now
+        and was.commands.row(send.command_id)?.operator == send.operator
+        and was.sends.row(key) is none
+        and @sends.row(key) == some(send)
+    }
+    and every key: (Int, Serial) {
+      @sends.row(key) == was.sends.row(key)
+        or (was.sends.row(key) is none
+          and key.0 == @last_batch
+          and any frame in frames { frame.serial == key.1 })
+    }
+}
+
+// Whether the new frames' commands have become `sent` since `was`, and no other has changed.
+spec fn State.has_marked_sent(self, frames: [Frame], first_new: Int, was: State) -> Bool {
+  every frame in frames {
+    frame.serial < first_new or @status_of(frame.command_id) == :sent(frame.counter())
+  }
+    and every id: Text {
+      @commands.row(id)?.operator == was.commands.row(id)?.operator
+        and @commands.row(id)?.sequence == was.commands.row(id)?.sequence
+    }
+    and every id: Text {
+      (@commands.row(id) == was.commands.row(id) and @queue.row(id) == was.queue.row(id))
+        or any frame in frames { frame.serial >= first_new and frame.command_id == id }
+    }
 }
 
 // Whether the commands that had been sent with one of `counters` have been acknowledged since
@@ -292,6 +400,10 @@ pub fn State.reset(edit self, next_counter: u16) -> GivenUp {
   // Each sent command is abandoned, with its counter and its sends. The queued commands of the
   // sequence that has begun are canceled. No other changes.
   claim identical(@sends, was.sends)
+  claim if was.is_in_step() {
+    every id: Text { result.canceled.has(id) == was.waits_in(was.begun, id) }
+  }
+
   claim if was.is_in_step() {
     @is_in_step() and every id: Text {
       if was.status_of(id) is some(:sent(counter)) {
