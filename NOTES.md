@@ -49,7 +49,9 @@ None.
   state shows it. So a cancel gets `expired`, and a reset, a withdrawal or an admin's removal leaves
   it `expired` and not `canceled`.
 - Setting the clock back neither revives an expired command nor pauses a sequence that has begun.
-  But a sent command is stale only while the clock is at or after its `expires_at`.
+  But a sent command is stale only while the clock is at or after its `expires_at`. While
+  the desk waits out a step back, fetches may get `stale` for a command that `GET /link` doesn't
+  list.
 - A sequence's times may be null, and its `not_before` may have passed. They're kept to the
   microsecond. A space for the `T`, and an offset such as `+02` or `+0200`, are accepted too.
 - A sequence that repeats an `idempotency-key` gets the first reply, even after its `expires_at`.

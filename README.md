@@ -3,7 +3,8 @@
 An HTTP service where a satellite team's approved operators queue commands for the next pass. The
 antenna's control machine fetches them as frames with 16-bit counters, and posts the spacecraft's
 acknowledgements. Frames that go unacknowledged are offered again, in order, within a sliding
-window. NOTES.md has the finer rules.
+window. A sequence keeps several commands together, and can be timed for one pass. NOTES.md has the
+finer rules.
 
 ## Running it
 
@@ -21,7 +22,8 @@ window. NOTES.md has the finer rules.
 
 Give it 512 MB of memory, which is enough for the largest requests. Commands and sends are kept on
 disk for good, so watch the disk: once it's full, fetches are refused until there's room. Back up
-data/ before upgrading, since an earlier release may not open the data afterward.
+data/ before upgrading, since an earlier release may not open the data afterward. The first start
+on data from before there were sequences takes longer, as it indexes every command.
 
 The admin logs in, approves an operator and creates the antenna's key. `$ADMIN` and `$ANN` stand for
 the `token` in a reply, `$KEY` for the `key`, and `$CODE` for the mailed code.
@@ -47,15 +49,16 @@ The operator enrols and queues a command, and the antenna sends it:
 | Anyone | `POST /enrol/code`, `POST /enrol`, `POST /login` | As above |
 | | `GET /healthz` | Says that the server is up |
 | Operator or admin | `POST /commands` | Queues a command. Send an `idempotency-key` header to make a retry safe |
-| | `GET /commands`, `GET /commands/:id` | Shows commands, newest first, as `queued`, `sent`, `acknowledged`, `canceled` or `abandoned` |
+| | `GET /commands`, `GET /commands/:id` | Shows commands, newest first, as `queued`, `sent`, `acknowledged`, `canceled`, `expired` or `abandoned`. `?state=` lists just one of those |
+| | `POST /sequences`, `GET /sequences/:id` | Queues 1 to 100 commands together, and shows them in order. It takes an `idempotency-key` too |
 | | `GET /commands/:id/sends` | Lists a command's send and resends, with the counter and who queued it |
-| | `POST /commands/:id/cancel` | Cancels a command that hasn't been sent: your own, or anyone's for an admin |
-| | `GET /link` | Shows the settings, the next counter, the unacknowledged ones and `is_halted` |
+| | `POST /commands/:id/cancel` | Cancels a queued command, and all the queued ones of its sequence: your own, or anyone's for an admin |
+| | `GET /link` | Shows the settings, the next counter, the `unacknowledged` and `stale` ones, and `is_halted` |
 | | `POST /logout` | Ends the session |
 | Admin | `POST /operators`, `GET /operators`, `DELETE /operators/:email` | Approves, lists and withdraws operators |
 | | `POST /keys`, `GET /keys`, `DELETE /keys/:id` | Creates, lists and revokes the antenna's keys |
 | | `PATCH /link` | Sets any of `window_size` (8 at first), `resend_after_seconds` (30) and `first_counter` (0) |
-| | `POST /link/reset` | Takes `next_counter`, abandons the sent commands and ends any halt |
+| | `POST /link/reset` | Takes `next_counter`, abandons the sent commands, cancels the rest of a sequence that has begun, and ends any halt |
 | Antenna's key | `POST /antenna/fetch` | Returns a `batch` number and the `frames` to transmit, in order |
 | | `POST /antenna/acknowledge` | Takes `counters`, and says which were `applied` and which `ignored` |
 
@@ -68,6 +71,30 @@ it repeats the same request, and the desk offers every unacknowledged frame agai
 frame overtakes one that was never transmitted. Each send and resend is also logged to standard
 error.
 
+## Sequences
+
+    api $ANN /sequences '{"commands":[{"name":"SLEW","arguments":["10","20"]},{"name":"SHOOT"}],
+      "not_before":"2030-05-01T14:00:00Z","expires_at":"2030-05-01T16:12:00+02:00"}'
+
+Both times are optional, and need `Z` or an offset. Every command shows its `sequence_id`,
+`not_before` and `expires_at`, in UTC, or null. Each counts toward its operator's 1,000 waiting.
+
+- **Order.** Commands go in the order that they were queued, but a sequence waits for its
+  `not_before`, and holds nothing up meanwhile. Once its first command is sent, the rest take the
+  next counters, ahead of everything else.
+- **Expiry.** At `expires_at`, its queued commands become `expired` for good, and are never sent.
+  Canceling one gets 409 `expired`. The state shows and is logged within 2 seconds. It can take
+  longer if several operators' full queues expire at once, but nothing is sent meanwhile that
+  shouldn't be.
+- **Stale commands.** One that's `sent` can't be resent from its `expires_at`, nor its counter
+  skipped. So **every fetch gets 409 `stale`** until it's acknowledged or an admin resets the link.
+  `GET /link` lists those counters. It isn't a halt, and a halted link still answers `halted`.
+
+**The times go by the desk's clock at the fetch,** since the desk can't know when a frame is
+transmitted. One that's fetched just before `expires_at` may reach the spacecraft after it. **Allow
+time for resends** when you choose `expires_at`, such as a few times `resend_after_seconds`, since a
+frame that's lost near the end stops the link for everyone.
+
 ## Halts and resets
 
 A fetch whose `last_batch` is above the desk's shows that the desk has forgotten a batch, and halts
@@ -78,10 +105,11 @@ A reset is also the way out of a frame that's never acknowledged, or a reboot of
 
     api $ADMIN /link/reset '{"next_counter":0}'
 
-Every `sent` command becomes `abandoned`, and is never sent again. The queued ones take counters
-from `next_counter`. The desk's batch number rises to the highest `last_batch` that got `halted`, so
-the control machine carries on unchanged. The reply is that of `GET /link`, plus the ids of the
-`abandoned` commands. The log has those too, with the admin and the old and new next counter.
+Every `sent` command becomes `abandoned`, and is never sent again. If a sequence has begun, its
+queued commands are canceled. The other queued ones take counters from `next_counter`. The desk's
+batch number rises to the highest `last_batch` that got `halted`, so the control machine carries on
+unchanged. The reply is that of `GET /link`, plus the ids of the `abandoned` and the `canceled`
+commands. The log has those too, with the admin and the old and new next counter.
 
 There are two limits:
 - **A fetch with 0, or any `last_batch` that isn't above the desk's, can't reveal a restore.** The
@@ -94,7 +122,8 @@ There are two limits:
    since the backup is back, so name them in `REMOVE_ADMIN` again.
 2. Check `GET /operators` and `GET /keys`, and repeat any withdrawal or revocation since the backup.
 3. Compare `GET /commands` with the log. Cancel each queued command that was sent or canceled since
-   the backup, and queue again any that's missing and still wanted.
+   the backup, which cancels the rest of its sequence too. Queue again any that's missing and still
+   wanted.
 4. Reset the link, to the counter that the spacecraft expects next.
 5. Let the control machine fetch. If its `last_batch` is ahead, that halts the link, so reset it
    once more, to the same counter.
@@ -102,9 +131,10 @@ There are two limits:
 ## Removing an admin
 
 Restart with `REMOVE_ADMIN` set to their address, in which the case of ASCII letters doesn't matter.
-Their account and sessions go, and their queued commands are canceled. Those already sent are still
-resent, unless you reset the link. **The antenna's keys and all approvals stay, so check both,**
-with `GET /keys` and `GET /operators`, since whoever had the password could have added to them.
+Their account and sessions go, and their queued commands are canceled, due or not. Those already
+sent are still resent, unless you reset the link. **The antenna's keys and all approvals stay, so
+check both,** with `GET /keys` and `GET /operators`, since whoever had the password could have added
+to them.
 
 The desk won't start if that's its only admin, so give a new `ADMIN_EMAIL` and `ADMIN_PASSWORD` in
 the same start. If the address isn't an admin's, it logs a warning and removes nobody.
@@ -122,13 +152,15 @@ the same start. If the address isn't an admin's, it logs a warning and removes n
 
 **Proved of a fetch,** in src/uplink.stet and src/antenna.stet:
 - It halts the link exactly when its `last_batch` is above the desk's, and gets no batch exactly
-  when the link is halted.
+  when the link is halted or a command is stale.
 - Its frames are in counter order, allowing for the wrap. If one is overdue, or `last_batch` is
   below the desk's, every unacknowledged frame comes first. A new batch never has the number that
   the fetch sent, so repeating a request can't hide a lost reply.
-- New frames are the queued commands with the lowest ids, and take the next counters. A command is
-  only left waiting if the window is full.
-- A canceled, acknowledged or abandoned command is never sent, and a resent one keeps its counter.
+- New frames take the next counters. They're the queued commands of the sequence that has begun, and
+  then those with the lowest ids that are due. A command that's due and hasn't reached its
+  `expires_at` is only left out of a batch if the window is full.
+- A canceled, expired, acknowledged or abandoned command is never sent, and a resent one keeps its
+  counter.
 - Each frame has its command's name and arguments. It gets a new record with its command, its
   counter and who queued it, and nothing else is recorded.
 
@@ -136,25 +168,29 @@ the same start. If the address isn't an admin's, it logs a warning and removes n
 are waiting for one of its counters, and its outcome says which counters those were.
 
 **Proved of a reset,** in src/uplink.stet: it abandons just the sent commands, which keep their
-counters and sends, and lists them in the window's order. It sets the next counter, keeps the
-settings, ends any halt, and raises the batch number to the highest that the halt recorded.
+counters and sends, and lists them in the window's order. It cancels and lists just the queued
+commands of the sequence that has begun. It sets the next counter, keeps the settings, ends any
+halt, and raises the batch number to the highest that the halt recorded.
 
 **Proved of every route and job,** in src/state.stet:
 - The window's unacknowledged frames are just the commands whose state is `sent`, with the same
   counters. So no more commands are `sent` than the window's size.
 - The queue has just the commands whose state is `queued`.
 - No command is removed, or altered in anything but its state. That only goes from `queued` to
-  `canceled`, or to `sent` and then `acknowledged` or `abandoned`.
+  `canceled` or `expired`, or to `sent` and then `acknowledged` or `abandoned`.
 - No frame enters the window or has its time of sending renewed without a record. A record is of a
   sent and unacknowledged command, names its operator, and never changes.
 - Nothing is recorded as sent while the link is halted.
+- Nothing is sent or resent at or after its `expires_at`. Nothing is sent before its `not_before`,
+  unless a command of its sequence already has been.
 - Only a reset ends a halt, abandons a command, or breaks the sequence of counters once a frame has
   been sent. Only an admin resets the link.
 - Only an admin changes who is approved.
 
-It's also proved that enrolling takes an approved address, that canceling works just on an unsent
-command, and that canceling an address's commands, as a withdrawal and an admin's removal do,
-cancels its queued ones and no others.
+It's also proved that enrolling takes an approved address, and that canceling a queued command
+cancels just it and the queued ones of its sequence. Canceling an address's commands, as a
+withdrawal and an admin's removal do, cancels its queued ones and no others. Expiring a sequence
+expires just its queued commands, and only once its time has come.
 
 **Where the proofs stop.** They assume that the library's store works as it says, and don't rule out
 a request that panics and saves nothing. The window, the queue and the commands are proved to agree
@@ -164,13 +200,16 @@ checks it of data that's loaded. The proofs of a fetch, of acknowledgements and 
 say nothing of what the control machine transmits, or of a restore that no fetch has revealed.
 
 **Checked on every write, and not proved:** a new command names the approved operator or admin who
-queued it, and an operator has at most 1,000 commands waiting.
+queued it, and an operator has at most 1,000 commands waiting. A sequence's command goes out only as
+its first, or on the counter after that of the one before, which mustn't have been abandoned. A
+queued command that's past its `expires_at` can only become `expired`, and no other can.
 
-**Only tested:** that ids are in the order that commands were queued, what the other routes reply,
-the log, the mailed codes, who may call each route, the 400 for a `last_batch` that's too far ahead,
+**Only tested:** that ids are in the order that commands were queued, that a sequence is queued
+whole and with the times that were given, how soon an expiry shows, what the other routes reply, the
+log, the mailed codes, who may call each route, the 400 for a `last_batch` that's too far ahead,
 that a withdrawal or `REMOVE_ADMIN` removes the right account, that a removed admin stays out, that
 queued commands outlast an upgrade, and that signing in, enrolling and asking for a code don't show
 whether an address is approved or enrolled. How long those take isn't compared. The tests include a
 plain model of the spec, generated requests before and during a pass, generated passes around a
-restore, simulated crashes and races, and the built server at its largest sizes, on an old release's
+restore, simulated crashes and races, and the built server at its largest sizes, on old releases'
 data, and with a history that's larger than its memory.
