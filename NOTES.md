@@ -1,7 +1,11 @@
 # Notes
 
 ## Open questions for the owner
-None.
+- **Should an urgent command interrupt a sequence that has begun?** The ticket gives it the next
+  counter, but rule 14 keeps a sequence on consecutive counters, and the ticket doesn't lift that.
+  So for now it waits for the rest of that one sequence, which may be 99 commands, unless the
+  sequence's operator or an admin cancels them. To go sooner, it would have to either split the
+  sequence or cancel its rest.
 
 ## What must always hold
 1. No more than the window's size of frames are ever unacknowledged at once.
@@ -28,6 +32,9 @@ None.
 14. A sequence is queued whole or not at all. Those of its commands that go out are its first ones,
     in order, on consecutive counters.
 15. A command that has expired stays expired.
+16. Urgent commands go out in the order that they were queued.
+17. No command is lost, and no counter that has been given out changes, because an urgent one went
+    ahead.
 
 ## Other rules
 - An acknowledgement covers only the frame that it names. If the spacecraft acknowledges
@@ -65,6 +72,10 @@ None.
   a resend is from a second to a day.
 - A command has a name of up to 100 bytes, and up to 32 text arguments of up to 1,024 bytes each.
   The desk doesn't check that the spacecraft knows them.
+- An urgent command goes ahead of every queued command that isn't urgent, except the rest of a
+  sequence that has begun. The others wait for as long as urgent ones keep coming, even if a
+  sequence expires meanwhile.
+- An `is_urgent` of null gets 400. So does one in a sequence, even if it's false.
 - An operator may have 1,000 commands waiting. Commands and their sends are kept for good.
 - Every operator sees every command. An empty `?state=` is an unknown state.
 - Only approved addresses are mailed a code, though any address gets the same reply. A code lasts an
