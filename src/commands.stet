@@ -28,12 +28,13 @@ pub data CommandView {
   sequence_id: Text?,
   not_before: Moment?,
   expires_at: Moment?,
+  is_urgent: Bool,
 }
 
 pub CommandView is Json { writes_null = true }
 
 pub fn view(id: Str, command: Command) -> CommandView {
-  Command { name, arguments, operator, queued_at, status, sequence } = command
+  Command { name, arguments, operator, queued_at, status, sequence, is_urgent } = command
   CommandView {
     id,
     name,
@@ -46,6 +47,7 @@ pub fn view(id: Str, command: Command) -> CommandView {
     sequence_id: sequence?.id,
     not_before: sequence?.not_before,
     expires_at: sequence?.expires_at,
+    is_urgent,
   }
 }
 
@@ -53,7 +55,7 @@ pub fn caller_email(tx: Tx) -> Text {
   tx.members.get(tx.user_id)?.name else panic("the store has checked the caller's session")
 }
 
-pub data NewCommand is Json { name: Name, arguments: Arguments = [] }
+pub data NewCommand is Json { name: Name, arguments: Arguments = [], is_urgent: Bool = false }
 
 // Queues a command in the caller's name.
 pub fn add(edit state: State, edit tx: Tx, new: NewCommand, sequence: Sequence?) -> CommandView {
@@ -68,6 +70,7 @@ pub fn add(edit state: State, edit tx: Tx, new: NewCommand, sequence: Sequence?)
     operator: caller_email(tx),
     queued_at: tx.now,
     sequence,
+    is_urgent: new.is_urgent,
   }
 
   expiry.make_room_for(edit state, edit tx, command.operator)

@@ -84,6 +84,14 @@ pub fn queue(operator: TestClient, name: Str) -> Text {
   operator.post("/commands", json.object().put("name", name).finish()).text_at("id")
 }
 
+pub fn try_urgent(operator: TestClient, name: Str) -> Reply {
+  operator.post("/commands", json.object().put("name", name).put("is_urgent", true).finish())
+}
+
+pub fn queue_urgent(operator: TestClient, name: Str) -> Text {
+  try_urgent(operator, name).text_at("id")
+}
+
 // The time by the desk's clock.
 pub fn desk_time() -> Moment { Moment.from_ms(checkpoint().at) }
 

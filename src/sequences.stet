@@ -4,7 +4,7 @@ import json { Json }
 import time { Timestamp }
 import server/http { Created, Reply, Request, Response, SignedIn }
 import server/verbs { Verbs }
-import ./command { Sequence }
+import ./command { Arguments, Name, Sequence }
 import ./commands { CommandView, NewCommand }
 import ./state { database }
 
@@ -13,7 +13,9 @@ pub fn add_routes(edit router: http.Router<Text>) {
   router.read("GET /sequences/:id", show)
 }
 
-type NewCommands = List<NewCommand> where 1 <= it.size <= 100
+// Unlike a single command, this has no `is_urgent`, so a request that gives one is refused.
+data SequenceCommand is Json { name: Name, arguments: Arguments = [] }
+type NewCommands = List<SequenceCommand> where 1 <= it.size <= 100
 
 // Unlike a Moment, a Timestamp refuses a time that RFC 3339 can't write in UTC.
 data NewSequence is Json { commands: NewCommands, not_before: Timestamp?, expires_at: Timestamp? }
@@ -37,7 +39,8 @@ fn create(caller: SignedIn<Text>, request: Request, new: NewSequence) -> Respons
     views = new.commands.map(wanted => {
       invariant if was.is_in_step() { state.is_in_step() and state.has_only_queued_or_expired(was) }
 
-      commands.add(edit state, edit tx, wanted, sequence)
+      command = NewCommand { name: wanted.name, arguments: wanted.arguments }
+      commands.add(edit state, edit tx, command, sequence)
     })
 
     Created(SequenceView { id: sequence.id, commands: views }).respond()
