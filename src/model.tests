@@ -12,6 +12,7 @@ data Plan {
   not_before: Int? = none,
   expires_at: Int? = none,
   has_begun: Bool = false,
+  is_urgent: Bool = false,
 }
 
 data Model {
@@ -60,6 +61,7 @@ fn Model.stale(self) -> List<Int> {
 
 fn Model.next_plan(self) -> Int? {
   @plans.find_where(plan => plan.has_begun and not plan.ids.is_empty())
+    else @plans.find_where(plan => plan.is_urgent and not plan.ids.is_empty())
     else @plans.find_where(plan => not plan.ids.is_empty() and (plan.not_before else @now) <= @now)
 }
 
@@ -119,6 +121,7 @@ type Near = Int where -2 <= it <= 5  // a distance from the start of the window
 
 type Step =
   | add(Few)
+  | add_urgent(Few)
   | add_sequence(Few, delay: Few?, length: Few?)  // These times are in tens of seconds.
   | cancel_oldest
   | cancel_later(Few)
@@ -133,10 +136,10 @@ type Step =
   | reset(Near)
 
 // Each command has an operator of its own, whose name is its id.
-fn add_command(edit desk: State, sequence: Sequence?) -> Text {
+fn add_command(edit desk: State, sequence: Sequence?, is_urgent: Bool = false) -> Text {
   id = desk.commands.size().zero_pad(6)
-  queued_at = Moment.epoch()
-  desk.enqueue(id, Command { name: "PING", arguments: [], operator: id, queued_at, sequence })
+  ping = Command { name: "PING", arguments: [], operator: id, queued_at: Moment.epoch() }
+  desk.enqueue(id, Command { ..ping, sequence, is_urgent })
   id
 }
 
@@ -158,6 +161,10 @@ test "the desk agrees with the model, across the wrap" (
     match step {
       :add(count) => for _ in 0..count {
         model.plans.push(Plan { ids: [add_command(edit desk, none)] })
+      }
+      :add_urgent(count) => for _ in 0..count {
+        id = add_command(edit desk, none, is_urgent: true)
+        model.plans.push(Plan { ids: [id], is_urgent: true })
       }
       :add_sequence(count, delay, length) => {
         not_before = delay.map(tens => model.now + 10 * tens)

@@ -21,7 +21,8 @@ pub CommandIndexes is store.Indexes<Text, Command> {
 }
 
 // What the queue needs to know of a command, so that it needn't read the disk.
-pub data Waiting { operator: Text, sequence: Sequence? }
+pub data Waiting { operator: Text, sequence: Sequence?, is_urgent: Bool = false }
+  where not is_urgent or sequence is none
 
 pub Waiting is store.Row {
   version = 2
@@ -29,7 +30,7 @@ pub Waiting is store.Row {
 }
 
 fn Waiting.of(command: Command) -> Waiting {
-  Waiting { operator: command.operator, sequence: command.sequence }
+  Waiting { operator: command.operator, sequence: command.sequence, is_urgent: command.is_urgent }
 }
 
 fn Waiting.has_ended(self, now: Moment) -> Bool { @sequence?.has_ended(now) == true }
@@ -38,6 +39,7 @@ pub data QueueIndexes {
   operator: store.Index<Text>,
   sequence: store.Index<Text>,
   expiry: store.Due,
+  urgent: store.Index<Bool>,
 }
 
 pub QueueIndexes is store.Indexes<Text, Waiting> {
@@ -45,6 +47,7 @@ pub QueueIndexes is store.Indexes<Text, Waiting> {
     @operator.add(waiting.operator)
     if waiting.sequence is some(sequence) { @sequence.add(sequence.id) }
     @expiry.add(waiting.sequence?.expires_at)
+    if waiting.is_urgent { @urgent.add(true) }
   }
 }
 
@@ -111,7 +114,7 @@ pub spec fn State.status_of(self, id: Text) -> Status? { @commands.row(id)?.stat
 
 spec fn State.waiting_for(self, id: Text) -> Waiting? {
   if @commands.row(id) is some(command) and command.status is :queued {
-    Waiting { operator: command.operator, sequence: command.sequence }
+    Waiting { operator: command.operator, sequence: command.sequence, is_urgent: command.is_urgent }
   } else {
     none
   }

@@ -13,9 +13,15 @@ spec fn State.has_begun(self, id: Text) -> Bool {
   @begun is not none and @queue.row(id)?.sequence?.id == @begun
 }
 
-// The sequence that has begun goes first. Otherwise commands go in the order of their ids.
+// Whether the command is queued as urgent.
+spec fn State.is_urgent(self, id: Text) -> Bool { @queue.row(id)?.is_urgent == true }
+
+// The sequence that has begun goes first, since its counters have to be consecutive. Then come the
+// urgent commands, and then the rest, each in the order of their ids.
 spec fn State.is_ahead(self, id: Text, other: Text) -> Bool {
-  if @has_begun(id) == @has_begun(other) { id < other } else { @has_begun(id) }
+  if @has_begun(id) != @has_begun(other) { return @has_begun(id) }
+  if @is_urgent(id) != @is_urgent(other) { return @is_urgent(id) }
+  id < other
 }
 
 // Returns the ids of up to `count` queued commands, in the order that they're to go out.
@@ -33,6 +39,7 @@ fn State.next_in_line(self, count: Int, now: Moment) -> List<Text> {
   }
 
   var ids = @queued_in(@begun).filter(id => not @waiting(id).has_ended(now))
+  ids += @queue.all_with_key(it => it.urgent, true).limit(max(count, 0)).keys()
   ids.truncate(max(count, 0))
   for row in @queue.all() {
     invariant every id in ids { @is_ready(id, now) }
@@ -57,6 +64,7 @@ fn State.next_in_line(self, count: Int, now: Moment) -> List<Text> {
     }
 
     if ids.size >= count { break }
+    if row.value().is_urgent { continue }
     if row.value().sequence is some(sequence)
         and (sequence.id == @begun or sequence.is_early(now) or sequence.has_ended(now)) {
       continue
