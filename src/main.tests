@@ -3,8 +3,8 @@ import server/access_test { Customer }
 import server/request_search
 import server/scenarios { set_disk_fault }
 import ./desk {
-  Antenna, approve, log_in, mailed_code, new_operator, queue, queue_sequence, try_enrol,
-  with_server,
+  Antenna, approve, log_in, mailed_code, new_operator, queue, queue_sequence, queue_urgent,
+  try_enrol, with_server,
 }
 
 with scenarios
@@ -34,6 +34,7 @@ fn set_up_team(name: Str, stage: Stage) -> Customer {
   _ = operator.post("/commands/{queue(operator, name)}/cancel", "")
   _ = queue_sequence(operator, [name, name, name], expires_in: 1m)
   _ = queue_sequence(operator, [name], due_in: 10s, expires_in: 1h)
+  _ = queue_urgent(operator, name)
   leaver = new_operator(admin, "ex-{name}")
   _ = queue(leaver, name)
   _ = admin.delete("/operators/ex-{name}@example.edu")

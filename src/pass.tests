@@ -2,8 +2,8 @@
 import tasks
 import server/scenarios { Reply, move_clock, wait }
 import ./desk {
-  Antenna, cancel, counters_in, log_in, queue, queue_sequence, reset_link, states_of, summary,
-  with_server,
+  Antenna, cancel, counters_in, log_in, new_operator, queue, queue_sequence, queue_urgent,
+  reset_link, states_of, summary, try_urgent, with_server,
 }
 
 // A spacecraft that fails the test if a frame reaches it ahead of its turn or under another
@@ -157,5 +157,59 @@ test "a sequence that's canceled during a fetch loses just the commands that hav
     expect canceled.status() == 200
     expect (summary(batch), states_of(admin, sequence)) is ("0: ", "canceled, canceled, canceled")
       | ("1: A 0, B 1", "sent, sent, canceled")
+  })
+}
+
+test "whatever fails, an urgent command loses no other, moves no counter and splits no sequence"
+    with scenarios {
+  set_time_limit(5m)
+  with_server(() => {
+    admin = log_in("admin")
+    _ = admin.patch("/link", `{"window_size":2}`)
+    var antenna = Antenna(admin), spacecraft = Spacecraft {}
+    _ = queue_sequence(admin, ["A", "B", "C"])
+    _ = queue(admin, "D")
+    _ = queue_urgent(admin, "U")
+    _ = antenna.acknowledge(spacecraft.hear(antenna.fetch()))
+
+    repeater = admin.with_header("idempotency-key", "k")
+    simulate(() => {
+      _ = try_urgent(repeater, "V")
+      _ = spacecraft.hear(antenna.fetch())
+    })
+
+    expect try_urgent(repeater, "V").status() == 201
+    for _ in 0..2 {
+      wait(90s)  // A step back of the clock delays a resend by up to a minute.
+      expect antenna.acknowledge(spacecraft.hear(antenna.fetch())).status() == 200
+    }
+
+    expect spacecraft.received == ["U", "A", "B", "C", "V", "D"]
+  })
+}
+
+test "urgent commands that are queued during a fetch go out in the order that they're listed"
+    with scenarios {
+  with_server(() => {
+    admin = log_in("admin")
+    _ = admin.patch("/link", `{"window_size":1}`)
+    antenna = Antenna(admin)
+    ann = new_operator(admin, "ann")
+    for name in ["A", "B"] { _ = queue(admin, name) }
+    (_, _, first) = simulate(
+      only: [],
+      () => tasks.all(
+        () => queue_urgent(admin, "U"),
+        () => queue_urgent(ann, "V"),
+        () => antenna.fetch_after(0),
+      ),
+    )
+
+    listed = admin.get("/commands")
+    (older, newer) = (listed.text_at("commands.1.name"), listed.text_at("commands.0.name"))
+    _ = admin.patch("/link", `{"window_size":4}`)
+    batches = [summary(first), summary(antenna.fetch_after(1))]
+    expect batches == ["1: A 0", "2: {older} 1, {newer} 2, B 3"]
+      or batches == ["1: {older} 0", "2: {newer} 1, A 2, B 3"]
   })
 }
