@@ -1,12 +1,14 @@
 #!/usr/bin/env python3
 """Starts the built server on data from earlier releases.
 
-Each archive was written by a build of the commit in its name. Its admin set `window_size` to 1 and
-queued A, B and C, and A went out in batch 1 and was acknowledged. The key and the session were
-ended last.
+Each archive was written by a build of the commit in its name. In the first two, its admin set
+`window_size` to 1 and queued A, B and C, and A went out in batch 1 and was acknowledged. Any key and
+session were ended last.
 - 0095f62 kept commands in memory and had no queue.
 - 8ef8904 had no sequences and no index of states. There B has gone out too, in batch 2. The archive
   leaves out store/room, which is only reserved space.
+- 99ddfd2 had no urgent commands. Its admin only queued A, and then B and C as a sequence. It leaves
+  out store/room too.
 """
 import pathlib
 import shutil
@@ -57,3 +59,12 @@ unpack("8ef8904")
 with running(ADMIN_EMAIL="bo@example.edu", REMOVE_ADMIN=ADMIN["email"]):
     bo = call(None, "POST", "/login", {**ADMIN, "email": "bo@example.edu"})["token"]
     assert [command["name"] for command in call(bo, "GET", "/commands?state=canceled")["commands"]] == ["C"]
+
+# Commands from before there were urgent ones aren't urgent, so a new one goes ahead of them.
+unpack("99ddfd2")
+with running():
+    admin, key, ann = set_up_team()
+    shown = [(command["name"], command["is_urgent"]) for command in call(ann, "GET", "/commands")["commands"]]
+    assert shown == [("C", False), ("B", False), ("A", False)]
+    call(ann, "POST", "/commands", {"name": "U", "is_urgent": True})
+    assert fetch(key, 0) == (1, [("U", 0), ("A", 1), ("B", 2), ("C", 3)])
