@@ -10,7 +10,7 @@ cd "$folder"
 printf '#!/bin/sh\nexec valgrind --quiet --tool=none "%s"\n' "$project/tmp/main" > slowed
 chmod +x slowed
 export PORT="${PORT:-8097}"
-for script in run sequences; do
+for script in run sequences urgent; do
   rm -rf data server.log
   PROGRAM=./slowed URL="http://127.0.0.1:$PORT" python3 "$project/test/$script.py"
 done
