@@ -42,7 +42,7 @@ pub data Sequence { id: Text, not_before: Moment? = none, expires_at: Moment? = 
 pub fn Sequence.is_early(self, now: Moment) -> Bool { @not_before is some(time) and now < time }
 pub fn Sequence.has_ended(self, now: Moment) -> Bool { @expires_at is some(time) and now >= time }
 
-// `operator` is the address of whoever queued it. Only a single command can be urgent.
+// `operator` is the address of whoever queued it.
 pub data Command {
   name: Name,
   arguments: Arguments,
@@ -51,7 +51,7 @@ pub data Command {
   status: Status = :queued,
   sequence: Sequence? = none,
   is_urgent: Bool = false,
-} where not is_urgent or sequence is none
+}
 
 // This is true from `expires_at`, though the state may take a moment to show it.
 pub fn Command.has_expired(self, now: Moment) -> Bool {

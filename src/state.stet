@@ -22,7 +22,6 @@ pub CommandIndexes is store.Indexes<Text, Command> {
 
 // What the queue needs to know of a command, so that it needn't read the disk.
 pub data Waiting { operator: Text, sequence: Sequence?, is_urgent: Bool = false }
-  where not is_urgent or sequence is none
 
 pub Waiting is store.Row {
   version = 2
@@ -34,6 +33,9 @@ fn Waiting.of(command: Command) -> Waiting {
 }
 
 fn Waiting.has_ended(self, now: Moment) -> Bool { @sequence?.has_ended(now) == true }
+
+// `State.rules` keeps urgent commands out of sequences, but a fetch's proofs don't rest on that.
+fn Waiting.is_urgent_single(self) -> Bool { @is_urgent and @sequence is none }
 
 pub data QueueIndexes {
   operator: store.Index<Text>,
@@ -47,7 +49,7 @@ pub QueueIndexes is store.Indexes<Text, Waiting> {
     @operator.add(waiting.operator)
     if waiting.sequence is some(sequence) { @sequence.add(sequence.id) }
     @expiry.add(waiting.sequence?.expires_at)
-    if waiting.is_urgent { @urgent.add(true) }
+    if waiting.is_urgent_single() { @urgent.add(true) }
   }
 }
 
@@ -406,6 +408,13 @@ pub State is saved_state.Stored {
 
     kept_intact = tx.keeps_rule("a command is never removed or altered", is_intact)
     proved require kept_intact
+
+    is_single = commands.all_changes(before.commands, (_, was, now) => {
+      was is not none or now?.is_urgent != true or now?.sequence is none
+    })
+
+    kept_single = tx.keeps_rule("only a single command is urgent", is_single)
+    proved require kept_single
 
     author = tx.members.get(tx.user_id)
     is_own = commands.all_new_values(

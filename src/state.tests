@@ -28,6 +28,13 @@ test "a command is never removed or altered" {
   expect broken_rule(state => state.commands.put("a", ping)) is none
   expect broken_rule(state => state.commands.remove("a")) == rule
   expect broken_rule(state => state.commands.put("a", Command { ..ping, arguments: ["x"] })) == rule
+  expect broken_rule(state => state.commands.put("a", Command { ..ping, is_urgent: true })) == rule
+}
+
+test "only a single command is urgent" {
+  command = Command { ..ping, sequence: Sequence { id: "s" }, is_urgent: true }
+  expect broken_rule(state => state.commands.insert("b", command))
+    == "only a single command is urgent"
 }
 
 test "a command names the approved operator who queued it" {

@@ -14,7 +14,9 @@ spec fn State.has_begun(self, id: Text) -> Bool {
 }
 
 // Whether the command is queued as urgent.
-spec fn State.is_urgent(self, id: Text) -> Bool { @queue.row(id)?.is_urgent == true }
+spec fn State.is_urgent(self, id: Text) -> Bool {
+  @queue.row(id) is some(waiting) and waiting.is_urgent and waiting.sequence is none
+}
 
 // The sequence that has begun goes first, since its counters have to be consecutive. Then come the
 // urgent commands, and then the rest, each in the order of their ids.
@@ -22,6 +24,33 @@ spec fn State.is_ahead(self, id: Text, other: Text) -> Bool {
   if @has_begun(id) != @has_begun(other) { return @has_begun(id) }
   if @is_urgent(id) != @is_urgent(other) { return @is_urgent(id) }
   id < other
+}
+
+// Returns the ids of the queued commands that are urgent, oldest first.
+fn State.urgent_ids(self) -> List<Text> {
+  claim every id: Text { result.has(id) == @is_urgent(id) }
+  claim every j in 0..result.size {
+    every i in 0..j { result[i] < result[j] }
+  }
+
+  @queue.all_with_key(it => it.urgent, true).keys()
+}
+
+// Returns the ids of the commands that go ahead of older ones, in the order that they're to go out.
+fn State.front_of_line(self, now: Moment) -> List<Text> {
+  claim every id: Text {
+    result.has(id) == (@is_ready(id, now) and (@has_begun(id) or @is_urgent(id)))
+  }
+
+  claim every j in 0..result.size {
+    every i in 0..j { @is_ahead(result[i], result[j]) }
+  }
+
+  rest = @queued_in(@begun).filter(id => not @waiting(id).has_ended(now))
+  urgent = @urgent_ids()
+  prove every id in rest { @has_begun(id) and not @is_urgent(id) }
+  prove every id in urgent { @is_urgent(id) and not @has_begun(id) and @is_ready(id, now) }
+  rest + urgent
 }
 
 // Returns the ids of up to `count` queued commands, in the order that they're to go out.
@@ -38,8 +67,7 @@ fn State.next_in_line(self, count: Int, now: Moment) -> List<Text> {
     }
   }
 
-  var ids = @queued_in(@begun).filter(id => not @waiting(id).has_ended(now))
-  ids += @queue.all_with_key(it => it.urgent, true).limit(max(count, 0)).keys()
+  var ids = @front_of_line(now)
   ids.truncate(max(count, 0))
   for row in @queue.all() {
     invariant every id in ids { @is_ready(id, now) }
@@ -49,14 +77,14 @@ fn State.next_in_line(self, count: Int, now: Moment) -> List<Text> {
 
     invariant every id: Text {
       if _rest.rows_left().get(id) is not none {
-        every taken in ids { @has_begun(taken) or taken < id }
+        every taken in ids { @has_begun(taken) or @is_urgent(taken) or taken < id }
       }
     }
 
     invariant every id: Text {
       if @is_ready(id, now) and not ids.has(id) {
-        if @has_begun(id) {
-          ids.size >= count and every taken in ids { @has_begun(taken) and taken < id }
+        if @has_begun(id) or @is_urgent(id) {
+          ids.size >= count and every taken in ids { @is_ahead(taken, id) }
         } else {
           _rest.rows_left().get(id) is not none
         }
@@ -64,7 +92,7 @@ fn State.next_in_line(self, count: Int, now: Moment) -> List<Text> {
     }
 
     if ids.size >= count { break }
-    if row.value().is_urgent { continue }
+    if row.value().is_urgent_single() { continue }
     if row.value().sequence is some(sequence)
         and (sequence.id == @begun or sequence.is_early(now) or sequence.has_ended(now)) {
       continue
@@ -176,6 +204,20 @@ pub fn State.send_frames(edit self, batch_seen: Int, now: Moment) -> List<Send> 
         and every i in kept..@window.pending.size {
           was.is_ahead(@window.pending[i].command_id, id)
         }
+    }
+  }
+
+  // Nothing overtakes an urgent command but an older urgent one, or the sequence that has begun.
+  claim if was.is_in_step() {
+    every id: Text {
+      if was.waiting_for(id) is some(urgent) and urgent.is_urgent and urgent.sequence is none {
+        every j in kept..@window.pending.size {
+          sent = @window.pending[j].command_id
+          (was.commands.row(sent)?.is_urgent == true and sent < id)
+            or was.waits_in(was.begun, sent)
+            or any i in kept..=j { @window.pending[i].command_id == id }
+        }
+      }
     }
   }
 
