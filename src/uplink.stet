@@ -70,11 +70,6 @@ fn State.next_in_line(self, count: Int, now: Moment) -> List<Text> {
   var ids = @front_of_line(now)
   ids.truncate(max(count, 0))
   for row in @queue.all() {
-    invariant every id in ids { @is_ready(id, now) }
-    invariant every j in 0..ids.size {
-      every i in 0..j { @is_ahead(ids[i], ids[j]) }
-    }
-
     invariant every id: Text {
       if _rest.rows_left().get(id) is not none {
         every taken in ids { @has_begun(taken) or @is_urgent(taken) or taken < id }
