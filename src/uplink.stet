@@ -87,8 +87,9 @@ fn State.next_in_line(self, count: Int, now: Moment) -> List<Text> {
     }
 
     if ids.size >= count { break }
-    if row.value().is_urgent_single() { continue }
-    if row.value().sequence is some(sequence)
+    waiting = row.value()
+    if waiting.is_urgent_single() { continue }
+    if waiting.sequence is some(sequence)
         and (sequence.id == @begun or sequence.is_early(now) or sequence.has_ended(now)) {
       continue
     }
