@@ -76,6 +76,8 @@
   sequence that has begun. The others wait for as long as urgent ones keep coming, even if a
   sequence expires meanwhile.
 - An `is_urgent` of null gets 400. So does one in a sequence, even if it's false.
+- A repeated `idempotency-key` gets the first reply as it was, so one from before the upgrade to
+  urgent commands has no `is_urgent`.
 - An operator may have 1,000 commands waiting. Commands and their sends are kept for good.
 - Every operator sees every command. An empty `?state=` is an unknown state.
 - Only approved addresses are mailed a code, though any address gets the same reply. A code lasts an

@@ -3,8 +3,8 @@
 An HTTP service where a satellite team's approved operators queue commands for the next pass. The
 antenna's control machine fetches them as frames with 16-bit counters, and posts the spacecraft's
 acknowledgements. Frames that go unacknowledged are offered again, in order, within a sliding
-window. A sequence keeps several commands together, and can be timed for one pass. NOTES.md has the
-finer rules.
+window. A sequence keeps several commands together, and can be timed for one pass. An urgent command
+goes ahead of the queue. NOTES.md has the finer rules.
 
 ## Running it
 
@@ -48,7 +48,7 @@ The operator enrols and queues a command, and the antenna sends it:
 |-|-|-|
 | Anyone | `POST /enrol/code`, `POST /enrol`, `POST /login` | As above |
 | | `GET /healthz` | Says that the server is up |
-| Operator or admin | `POST /commands` | Queues a command. Send an `idempotency-key` header to make a retry safe |
+| Operator or admin | `POST /commands` | Queues a command, which may have `is_urgent`. Send an `idempotency-key` header to make a retry safe |
 | | `GET /commands`, `GET /commands/:id` | Shows commands, newest first, as `queued`, `sent`, `acknowledged`, `canceled`, `expired` or `abandoned`. `?state=` lists just one of those |
 | | `POST /sequences`, `GET /sequences/:id` | Queues 1 to 100 commands together, and shows them in order. It takes an `idempotency-key` too |
 | | `GET /commands/:id/sends` | Lists a command's send and resends, with the counter and who queued it |
@@ -71,6 +71,23 @@ it repeats the same request, and the desk offers every unacknowledged frame agai
 frame overtakes one that was never transmitted. Each send and resend is also logged to standard
 error.
 
+## Urgent commands
+
+    api $ANN /commands '{"name":"SAFE_MODE","is_urgent":true}'
+
+Anyone who may queue a command may make it urgent, and every command shows its `is_urgent`. It goes
+out in the next fetch that has room in the window, ahead of the queued commands that aren't urgent,
+which keep their order. Several urgent ones go in the order that they were queued.
+
+- **It waits for the rest of a sequence that has begun,** which may be 99 commands, since a sequence
+  is never split. To send it sooner, have that sequence's operator or an admin cancel one of its
+  queued commands, which cancels them all. It does go ahead of a sequence that hasn't begun.
+- Frames that are being resent still come first in a batch, and a fetch that would get `halted` or
+  `stale` still does.
+- It counts toward its operator's 1,000 waiting, and is canceled, resent, acknowledged and abandoned
+  like any other.
+- Only a single command can be urgent. `POST /sequences` answers `is_urgent` with 400.
+
 ## Sequences
 
     api $ANN /sequences '{"commands":[{"name":"SLEW","arguments":["10","20"]},{"name":"SHOOT"}],
@@ -79,9 +96,9 @@ error.
 Both times are optional, and need `Z` or an offset. Every command shows its `sequence_id`,
 `not_before` and `expires_at`, in UTC, or null. Each counts toward its operator's 1,000 waiting.
 
-- **Order.** Commands go in the order that they were queued, but a sequence waits for its
-  `not_before`, and holds nothing up meanwhile. Once its first command is sent, the rest take the
-  next counters, ahead of everything else.
+- **Order.** Commands that aren't urgent go in the order that they were queued, but a sequence waits
+  for its `not_before`, and holds nothing up meanwhile. Once its first command is sent, the rest
+  take the next counters, ahead of everything else, even an urgent command.
 - **Expiry.** At `expires_at`, its queued commands become `expired` for good, and are never sent.
   Canceling one gets 409 `expired`. The state shows and is logged within 2 seconds. It can take
   longer if several operators' full queues expire at once, but nothing is sent meanwhile that
@@ -156,9 +173,11 @@ the same start. If the address isn't an admin's, it logs a warning and removes n
 - Its frames are in counter order, allowing for the wrap. If one is overdue, or `last_batch` is
   below the desk's, every unacknowledged frame comes first. A new batch never has the number that
   the fetch sent, so repeating a request can't hide a lost reply.
-- New frames take the next counters. They're the queued commands of the sequence that has begun, and
-  then those with the lowest ids that are due. A command that's due and hasn't reached its
-  `expires_at` is only left out of a batch if the window is full.
+- New frames take the next counters. They're the queued commands of the sequence that has begun,
+  then the urgent ones, and then the others that are due, each by lowest id. A command that's due
+  and hasn't reached its `expires_at` is only left out of a batch if the window is full.
+- Nothing takes a counter ahead of a queued urgent command, except an urgent one with a lower id or
+  the rest of the sequence that has begun.
 - A canceled, expired, acknowledged or abandoned command is never sent, and a resent one keeps its
   counter.
 - Each frame has its command's name and arguments. It gets a new record with its command, its
@@ -178,6 +197,7 @@ halt, and raises the batch number to the highest that the halt recorded.
 - The queue has just the commands whose state is `queued`.
 - No command is removed, or altered in anything but its state. That only goes from `queued` to
   `canceled` or `expired`, or to `sent` and then `acknowledged` or `abandoned`.
+- No command of a sequence is queued as urgent.
 - No frame enters the window or has its time of sending renewed without a record. A record is of a
   sent and unacknowledged command, names its operator, and never changes.
 - Nothing is recorded as sent while the link is halted.
@@ -204,12 +224,13 @@ queued it, and an operator has at most 1,000 commands waiting. A sequence's comm
 its first, or on the counter after that of the one before, which mustn't have been abandoned. A
 queued command that's past its `expires_at` can only become `expired`, and no other can.
 
-**Only tested:** that ids are in the order that commands were queued, that a sequence is queued
-whole and with the times that were given, how soon an expiry shows, what the other routes reply, the
-log, the mailed codes, who may call each route, the 400 for a `last_batch` that's too far ahead,
-that a withdrawal or `REMOVE_ADMIN` removes the right account, that a removed admin stays out, that
-queued commands outlast an upgrade, and that signing in, enrolling and asking for a code don't show
-whether an address is approved or enrolled. How long those take isn't compared. The tests include a
-plain model of the spec, generated requests before and during a pass, generated passes around a
-restore, simulated crashes and races, and the built server at its largest sizes, on old releases'
-data, and with a history that's larger than its memory.
+**Only tested:** that ids are in the order that commands were queued, that a command is urgent just
+if its request said so, that a sequence is queued whole and with the times that were given, how soon
+an expiry shows, what the other routes reply, the log, the mailed codes, who may call each route,
+the 400 for a `last_batch` that's too far ahead, that a withdrawal or `REMOVE_ADMIN` removes the
+right account, that a removed admin stays out, that queued commands outlast an upgrade, and that
+signing in, enrolling and asking for a code don't show whether an address is approved or enrolled.
+How long those take isn't compared. The tests include a plain model of the spec, generated requests
+before and during a pass, generated passes around a restore, simulated crashes and races, and the
+built server at its largest sizes, on old releases' data, and with a history that's larger than its
+memory.
