@@ -168,16 +168,15 @@ the same start. If the address isn't an admin's, it logs a warning and removes n
 - It never offers an acknowledged or abandoned frame again.
 
 **Proved of a fetch,** in src/uplink.stet and src/antenna.stet:
-- It halts the link exactly when its `last_batch` is above the desk's, and gets no batch exactly
-  when the link is halted or a command is stale.
+- It halts the link exactly when its `last_batch` is above the desk's. It gets `halted` exactly when
+  the link is halted, and otherwise `stale` exactly when a command is stale.
 - Its frames are in counter order, allowing for the wrap. If one is overdue, or `last_batch` is
   below the desk's, every unacknowledged frame comes first. A new batch never has the number that
   the fetch sent, so repeating a request can't hide a lost reply.
-- New frames take the next counters. They're the queued commands of the sequence that has begun,
-  then the urgent ones, and then the others that are due, each by lowest id. A command that's due
-  and hasn't reached its `expires_at` is only left out of a batch if the window is full.
-- Nothing takes a counter ahead of a queued urgent command, except an urgent one with a lower id or
-  the rest of the sequence that has begun.
+- New frames take the next counters. First comes the rest of the sequence that has begun, then the
+  urgent commands, and then the others that are due. In each group the oldest is first. So only that
+  sequence or an older urgent command can take a counter ahead of a queued urgent one.
+- A queued command that's due and hasn't expired is left waiting only if the window is full.
 - A canceled, expired, acknowledged or abandoned command is never sent, and a resent one keeps its
   counter.
 - Each frame has its command's name and arguments. It gets a new record with its command, its
@@ -207,30 +206,48 @@ halt, and raises the batch number to the highest that the halt recorded.
   been sent. Only an admin resets the link.
 - Only an admin changes who is approved.
 
-It's also proved that enrolling takes an approved address, and that canceling a queued command
-cancels just it and the queued ones of its sequence. Canceling an address's commands, as a
-withdrawal and an admin's removal do, cancels its queued ones and no others. Expiring a sequence
-expires just its queued commands, and only once its time has come.
+**Also proved:**
+- Only an approved address can enrol.
+- Canceling a queued command cancels just it and the queued ones of its sequence.
+- Canceling an address's commands, for a withdrawal or an admin's removal, cancels its queued ones
+  and no others.
+- Expiring a sequence expires just its queued commands, and only once its time has come.
 
-**Where the proofs stop.** They assume that the library's store works as it says, and don't rule out
-a request that panics and saves nothing. The window, the queue and the commands are proved to agree
-on a new desk and to go on agreeing, and several of the proofs above rest on that, but nothing
-checks it of data that's loaded. The proofs of a fetch, of acknowledgements and of a reset cover
-`next_batch`, `apply` and `State.reset`, and not the lines that call those or write the JSON. They
-say nothing of what the control machine transmits, or of a restore that no fetch has revealed.
+**Where the proofs stop:**
+- They cover the functions that fetch, acknowledge, reset, cancel and expire. That a route or a job
+  calls those with the right values, and writes their answers as JSON, is only tested. The rules for
+  every route and job don't have this gap.
+- They don't promise that a request succeeds. It may still save nothing and get an error, because of
+  a full disk, a panic or one of the checks below.
+- "Oldest" means the lowest id. That ids follow the order of queuing is only tested.
+- "The sequence that has begun" is that of the last command to take a counter. That no earlier
+  sequence is left part sent and part queued is only tested.
+- Times go by the desk's clock. If that's set back, a stale command can be resent.
+- Several proofs rest on the window, the queue and the commands' states agreeing. That's proved of a
+  new desk and of every change, but nothing checks it of data that's loaded.
+- They assume that the library's store works as it says. They say nothing of what the control
+  machine transmits, or of a restore that no fetch has revealed.
 
-**Checked on every write, and not proved:** a new command names the approved operator or admin who
-queued it, and an operator has at most 1,000 commands waiting. A sequence's command goes out only as
-its first, or on the counter after that of the one before, which mustn't have been abandoned. A
-queued command that's past its `expires_at` can only become `expired`, and no other can.
+**Checked on every write, and not proved:**
+- A new command names the approved operator or admin who queued it.
+- An operator has at most 1,000 commands waiting.
+- A sequence goes out from its first command, on consecutive counters, and doesn't go on after an
+  abandoned one.
+- A queued command can't become `expired` before its `expires_at`, or anything else from then on.
 
-**Only tested:** that ids are in the order that commands were queued, that a command is urgent just
-if its request said so, that a sequence is queued whole and with the times that were given, how soon
-an expiry shows, what the other routes reply, the log, the mailed codes, who may call each route,
-the 400 for a `last_batch` that's too far ahead, that a withdrawal or `REMOVE_ADMIN` removes the
-right account, that a removed admin stays out, that queued commands outlast an upgrade, and that
-signing in, enrolling and asking for a code don't show whether an address is approved or enrolled.
-How long those take isn't compared. The tests include a plain model of the spec, generated requests
-before and during a pass, generated passes around a restore, simulated crashes and races, and the
-built server at its largest sizes, on old releases' data, and with a history that's larger than its
-memory.
+**Only tested:**
+- A command is stored with the name, arguments and `is_urgent` that its request gave. A sequence is
+  queued whole, with the times that were given.
+- Who may call each route, and who may cancel whose command.
+- That a queued command isn't canceled unless a cancel, a reset, a withdrawal or an admin's removal
+  calls for it, and that it outlasts an upgrade.
+- That a withdrawal or `REMOVE_ADMIN` removes the right account, and a removed admin stays out.
+- The mailed codes. Signing in, enrolling and asking for a code don't show whether an address is
+  approved or enrolled, though how long they take isn't compared.
+- That a `last_batch` that's too far ahead gets 400 and halts nothing.
+- How soon an expiry shows, retries with an `idempotency-key`, what the other routes reply, and the
+  log.
+
+The tests include a plain model of the spec, generated requests before and during a pass, generated
+passes around a restore, and simulated crashes and races. They also run the built server at its
+largest sizes, on old releases' data, and with a history that's larger than its memory.
