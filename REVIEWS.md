@@ -42,3 +42,51 @@ I saw each of these. None is clearly a bug, but each could hurt. The worst is fi
    sequence expired unsent. NOTES.md allows this.
 9. **A request may have 256 KiB, which neither page says.** So a sequence of just eight commands,
    each with 32 arguments of 1,024 bytes, gets 413.
+
+## 2027-01-07, a second review of the same code (fb6d7b9)
+**No bug found.** I looked where the first review didn't, all on the built server:
+- A full disk, faked at the system calls. It filled and cleared during a pass of 4,200 commands, with
+  15 restarts and 520 fetches that hung up. Nothing was lost, doubled or reordered, and the replies,
+  the records and the log agreed. It also started with no space free.
+- The clock, faked in the same way, stepped forward and back by anything from 50 seconds to a year.
+- A mail relay of my own with TLS and a login. It refused, deferred, hung, dropped TLS and was down
+  across a kill. Good addresses still got their codes, and one that was withdrawn meanwhile didn't.
+- Upgrades from 0095f62 and 8ef8904 in the middle of a pass, with up to 100,000 commands and ten
+  kills while starting. Data that had filled 0095f62's 512 MB. Going back, which is refused.
+- A backup copied over newer data, data replaced while in use or reached by a link, a second desk on
+  the same data, and each data file removed or with a bit flipped. No command was lost silently.
+- 60 odd addresses from approval to withdrawal, odd settings for admins, the largest requests
+  repeated with an `idempotency-key`, and a history of 400,000 commands.
+
+I didn't try a full disk on a real file system, a hosted relay or a power cut.
+
+### For the owner to decide
+I saw each of these, and neither README.md nor NOTES.md mentions them. The worst is first. The first
+review's nine still stand.
+
+1. **A sequence can begin early just after the clock is set back.** Send a frame, and set the clock
+   back 50 seconds. Queue BURN with a `not_before` 40 seconds ahead, and fetch. It goes out at once:
+   the log has it at 17:46:51, its `not_before` is 17:47:31, and its `sent_at` says 17:47:40. Rule 13
+   rules that out if "the desk's clock" is the machine's. I don't call it a bug, since NOTES.md says
+   that the desk waits out a step of up to a minute, and the clock had already passed that time once.
+   But it names only late resends and `stale` as the cost. Is a minute early acceptable?
+2. **A backup that's copied from a busy desk may not start.** README.md says to back up data/, but
+   not to stop the desk first. I copied it slowly, a file at a time, while large commands were queued
+   and sent. The desk refused 20 of 24 such copies, and `cp` had reported nothing wrong with 10 of
+   them. All 25 quick copies of a smaller store worked. Should README.md say to stop it?
+3. **After a restore, the log doesn't say what to queue again.** Back up, queue DEPLOY with an
+   argument, and restore. Step 3 in README.md says to compare with the log, and queue what's missing.
+   The log has only an attempt at `POST /commands`, with an account's id. It never has a command's
+   name or arguments, even once that's sent. So the operators need their own record.
+4. **A damaged file of commands doesn't show at startup.** With a bit flipped in a `.table` file
+   under data/store/, the desk starts as usual. Listing the commands then gets 500 `damaged`. So a
+   restored backup that starts may still be bad.
+5. **The log drops sends if whatever reads it stalls.** With standard error on a pipe that wasn't
+   being read, 8,254 of 25,600 sends were logged, and then a line that said how many lines were lost.
+   Fetches went on, and the command that I checked had all its records. That's the library's way,
+   but the steps after a restore rely on the log. Written to a file, all 25,600 were there.
+6. **An admin can't change their password.** Restart with a new `ADMIN_PASSWORD`, and the old one
+   still works, and the new one gets 401. Someone who does that after a leak isn't safe. It takes a
+   new address and `REMOVE_ADMIN`, and NOTES.md covers only an operator's password.
+7. **A session can end before its 30 days.** After 21 more logins to Ann's account, her first session
+   got 401. The library keeps 20, so a script that logs in each time can sign her out.
