@@ -1,11 +1,7 @@
 # Notes
 
 ## Open questions for the owner
-- **Should an urgent command interrupt a sequence that has begun?** The ticket gives it the next
-  counter, but rule 14 keeps a sequence on consecutive counters, and the ticket doesn't lift that.
-  So for now it waits for the rest of that one sequence, which may be 99 commands, unless the
-  sequence's operator or an admin cancels them. To go sooner, it would have to either split the
-  sequence or cancel its rest.
+None.
 
 ## What must always hold
 1. No more than the window's size of frames are ever unacknowledged at once.
@@ -30,7 +26,7 @@
 13. A sequence never begins before its `not_before`, and none of its commands is sent or resent at
     or after its `expires_at`.
 14. A sequence is queued whole or not at all. Those of its commands that go out are its first ones,
-    in order, on consecutive counters.
+    in order, on consecutive counters. Not even an urgent command interrupts one that has begun.
 15. A command that has expired stays expired.
 16. Urgent commands go out in the order that they were queued.
 17. No command is lost, and no counter that has been given out changes, because an urgent one went
