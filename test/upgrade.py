@@ -9,9 +9,11 @@ session were ended last.
   leaves out store/room, which is only reserved space.
 - 99ddfd2 had no urgent commands. Its admin only queued A, and then B and C as a sequence. It leaves
   out store/room too.
+- 28d230a couldn't change an admin's password. Its admin only queued A, and it has no store/room.
 """
 import pathlib
 import shutil
+import urllib.error
 
 from desk import ADMIN, call, running, set_up_team
 
@@ -24,6 +26,14 @@ def unpack(commit):
 def fetch(key, last_batch):
     batch = call(key, "POST", "/antenna/fetch", {"last_batch": last_batch})
     return batch["batch"], [(frame["name"], frame["counter"]) for frame in batch["frames"]]
+
+
+def log_in(password):
+    """Returns the admin's token, or None if the password is refused."""
+    try:
+        return call(None, "POST", "/login", {**ADMIN, "password": password})["token"]
+    except urllib.error.HTTPError as refusal:
+        assert refusal.code == 401
 
 
 # The commands that were waiting go out.
@@ -68,3 +78,11 @@ with running():
     assert shown == [("C", False), ("B", False), ("A", False)]
     call(ann, "POST", "/commands", {"name": "U", "is_urgent": True})
     assert fetch(key, 0) == (1, [("U", 0), ("A", 1), ("B", 2), ("C", 3)])
+
+# The first start can change the admin's password, and the next one leaves their session alone.
+unpack("28d230a")
+with running(ADMIN_PASSWORD="a brand new password"):
+    assert log_in(ADMIN["password"]) is None
+    admin = log_in("a brand new password")
+with running(ADMIN_PASSWORD="a brand new password"):
+    assert [(command["name"], command["state"]) for command in call(admin, "GET", "/commands")["commands"]] == [("A", "queued")]
