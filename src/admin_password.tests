@@ -1,6 +1,8 @@
 // Changing an admin's password, by a restart with another ADMIN_PASSWORD.
-import server/scenarios { Reply, anonymous, as_user, checkpoint, run_command, send_sigterm, start }
 import json
+import server/scenarios {
+  Reply, TestClient, anonymous, as_user, checkpoint, power_loss, run_command, send_sigterm, start,
+}
 import ./desk { Antenna, log_in, new_operator, queue, summary, try_log_in, with_server }
 
 with scenarios
@@ -67,5 +69,83 @@ test "an operator's account isn't changed, and the log says that the password wa
     expect try_log_in("ann").status() == 200 and try_password("ann", password).status() == 401
     expect ann.get("/link").status() == 200 and ann.get("/operators").status() == 403
     expect since.was_logged("warn: ADMIN_PASSWORD")
+  })
+}
+
+// Ways to write ADMIN_EMAIL, and the account that each stands for. Ann is an operator.
+table Person | typed: Str | account: Str {
+  admin      | "admin"    | "admin"
+  shouted    | "ADMIN"    | "admin"
+  bo         | "bo"       | "bo"
+  accented   | "élise"    | "élise"
+  ann        | "ann"      | "ann"
+}
+
+table Password | value: Str {
+  first        | "admin's password"
+  second       | "a brand new password"
+  capital      | "A brand new password"
+  spaced       | " a brand new password "
+  empty        | ""
+}
+
+data Restart { person: Person, password: Password, removed: Person?, loses_power: Bool }
+
+// `password` is none once the account has been removed.
+data Account { password: Text?, is_admin: Bool = true, session: TestClient? = none }
+
+test "after any restarts, an account has one password, and only the sessions begun with it" (
+  restarts: List<Restart>,
+) {
+  set_time_limit(120s)
+  with_server(() => {
+    since = checkpoint()
+    admin = log_in("admin")
+    ann = new_operator(admin, "ann")
+    var accounts = Map<Text, Account>(), ended = List<TestClient>()
+    accounts["admin"] = Account { password: "admin's password", session: admin }
+    accounts["ann"] = Account { password: "ann's password", is_admin: false, session: ann }
+
+    for Restart { person, password, removed, loses_power } in restarts {
+      if password is not :empty {
+        edit given = accounts.get_or_insert(person.account, Account { password: password.value })
+        if given.is_admin and given.password != password.value {
+          given.password = password.value
+          if given.session.take() is some(session) { ended.push(session) }
+        }
+      }
+
+      leaver = if accounts.count((_, it) => it.is_admin) > 1 { removed } else { none }
+      if edit accounts.get(leaver?.account else "") is some(account) and account.is_admin {
+        if account.session is some(session) { ended.push(session) }
+        account = Account { password: none, is_admin: false }
+      }
+
+      if loses_power { power_loss() }
+      start([
+        "ADMIN_EMAIL={person.typed}@example.edu",
+        "ADMIN_PASSWORD={password.value}",
+        "REMOVE_ADMIN={leaver?.typed else "eve"}@example.edu",
+      ])
+
+      for session in ended { expect session.get("/link").status() == 401 }
+      for tried in Password.all.filter(it => it is not :empty) {
+        is_right = accounts.get(person.account)?.password == tried.value
+        expect try_password(person.account, tried.value).status()
+          == if is_right { 200 } else { 401 }
+      }
+
+      for name in accounts.keys() {
+        edit account = accounts.get(name) else panic("it's one of the keys")
+        current = account.password else continue
+        session = account.session else as_user(name).with_login(try_password(name, current))
+        expect session.get("/operators").status() == if account.is_admin { 200 } else { 403 }
+        account.session = session
+      }
+    }
+
+    for password in Password.all.filter(it => it is not :empty) {
+      expect since.places_reached(password.value) == []
+    }
   })
 }
