@@ -31,6 +31,8 @@ None.
 16. Urgent commands go out in the order that they were queued.
 17. No command is lost, and no counter that has been given out changes, because an urgent one went
     ahead.
+18. Once an admin's password is changed, neither the old one nor a session from before works.
+19. No password is ever logged.
 
 ## Other rules
 - An acknowledgement covers only the frame that it names. If the spacecraft acknowledges
@@ -88,6 +90,6 @@ None.
 - `ADMIN_EMAIL` never adds a removed admin's address again, though restoring an older backup brings
   their account back. If the address is approved, its owner can still enrol with a mailed code,
   which makes a new account that's only an operator's.
-- There's no password reset. An operator who forgets theirs is withdrawn and approved again, and
+- An operator has no password reset. One who forgets theirs is withdrawn and approved again, and
   enrols with a new code.
 - The antenna's keys work until they're revoked, and only on the antenna's routes.

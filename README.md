@@ -14,7 +14,7 @@ goes ahead of the queue. NOTES.md has the finer rules.
 
 | Setting | Meaning |
 |-|-|
-| `ADMIN_EMAIL`, `ADMIN_PASSWORD` | Adds an admin, the first time that this address is given |
+| `ADMIN_EMAIL`, `ADMIN_PASSWORD` | Adds an admin, the first time that this address is given. After that it sets their password (see Changing an admin's password) |
 | `REMOVE_ADMIN` | Removes the admin who has this address, at startup (see Removing an admin) |
 | `MAIL_FROM` | The address that codes are mailed from |
 | `SMTP`, `SMTP_LOGIN` | The mail relay's `host:port`, and `user:password@host` if it needs a login. It has to offer TLS. `SMTP=log` prints mail instead, for trying it out |
@@ -145,6 +145,20 @@ There are two limits:
 5. Let the control machine fetch. If its `last_batch` is ahead, that halts the link, so reset it
    once more, to the same counter.
 
+## Changing an admin's password
+
+Restart with `ADMIN_EMAIL` set to their address, in which the case of ASCII letters doesn't matter,
+and `ADMIN_PASSWORD` set to the new password. The old one stops working and their sessions end, and
+the log has `admin password set, and sessions ended`. **Commands, approvals and the antenna's keys
+stay, so after a leak check all three.**
+
+- The same password, or an empty or missing one, changes nothing. But for an admin whom an earlier
+  release added, the first password that's given counts as new, even if it's the same.
+- A password that a new admin couldn't have, such as a common one or one of under 8 characters,
+  stops the start, and the old one stays.
+- If the address isn't an admin's and can't be added as one, the desk logs a warning and changes no
+  account. So this never affects an operator, or brings back a removed admin.
+
 ## Removing an admin
 
 Restart with `REMOVE_ADMIN` set to their address, in which the case of ASCII letters doesn't matter.
@@ -242,6 +256,8 @@ halt, and raises the batch number to the highest that the halt recorded.
 - That a queued command isn't canceled unless a cancel, a reset, a withdrawal or an admin's removal
   calls for it, and that it outlasts an upgrade.
 - That a withdrawal or `REMOVE_ADMIN` removes the right account, and a removed admin stays out.
+- That `ADMIN_PASSWORD` changes just that admin's password and ends their sessions, and that no
+  password is logged.
 - The mailed codes. Signing in, enrolling and asking for a code don't show whether an address is
   approved or enrolled, though how long they take isn't compared.
 - That a `last_batch` that's too far ahead gets 400 and halts nothing.

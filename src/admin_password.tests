@@ -38,7 +38,7 @@ test "a new password ends the old one and its sessions, and the rest stays" {
 
     start([])
     expect renewed.get("/operators").text_at("operators.0.email") == "ann@example.edu"
-    expect since.log_lines().filter_map(line => line.cut_text("admin's password set").1)
+    expect since.log_lines().filter_map(line => line.cut_text("admin password set").1)
       == [`, and sessions ended admin="admin@example.edu"`]
     for password in ["admin's password", new_password] {
       expect since.places_reached(password) == []
@@ -69,6 +69,19 @@ test "an operator's account isn't changed, and the log says that the password wa
     expect try_log_in("ann").status() == 200 and try_password("ann", password).status() == 401
     expect ann.get("/link").status() == 200 and ann.get("/operators").status() == 403
     expect since.was_logged("warn: ADMIN_PASSWORD")
+  })
+}
+
+test "whatever fails as it starts, the desk ends up with the last password that it was given" {
+  set_time_limit(5m)
+  with_server(() => {
+    admin = log_in("admin")
+    simulate(() => start_with("admin", new_password))
+    expect admin.get("/link").status() == 401 and try_log_in("admin").status() == 401
+    expect try_password("admin", new_password).status() == 200
+
+    start_with("admin", "admin's password")
+    expect admin.get("/link").status() == 401 and try_log_in("admin").status() == 200
   })
 }
 

@@ -57,7 +57,7 @@ fn main() {
   options = saved_state.Options { members: members.Options { names: :confirmed_emails } }
   with saved_state.Store = saved_state_disk.open(database, options) {
     database.change(rules.no_caller(), (state, _) => state.fill_queue())
-    members.add_admin_from_env("ADMIN_EMAIL", "ADMIN_PASSWORD", database, role: admin_role)
+    admins.add_or_set_password()
     if leaving_admin is some(email) { admins.remove(email) }
     cores.each(config.core_count(port), _ => {
       relay = mail_relay()

@@ -65,6 +65,10 @@ pub type State {
   // When each address was approved. The addresses are in lower case.
   pub approved: store.Table<Text, Moment> = store.Table(),
 
+  // A hash of each admin's password, by their account's id. server/members doesn't show its own,
+  // and a start has to tell whether ADMIN_PASSWORD is a new one.
+  pub admin_passwords: store.Table<Text, Text> = store.Table(),
+
   // The ids come from `tx.new_id()`, so commands are in the order that they were queued.
   pub readonly commands: store.Table<Text, Command, store.OnDisk, CommandIndexes> = store.Table(),
 
@@ -385,6 +389,7 @@ pub State is saved_state.Stored {
     // A new table won't compile until it's listed here.
     State {
       approved,
+      admin_passwords: _,
       commands,
       queue,
       is_queue_filled: _,
