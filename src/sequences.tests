@@ -134,7 +134,7 @@ test "a reset cancels the rest of a sequence that has begun, even if it abandons
     expect reply.json_at("abandoned") == if is_acknowledged { "[]" } else { json.encode([a, b]) }
     expect reply.json_at("canceled") == json.encode([c, d])
     expect since.log_lines().filter_map(line => line.cut_text("command canceled ").1)
-      == ["command={c}", "command={d}"]
+      == ["command={c} by=\"admin@example.edu\"", "command={d} by=\"admin@example.edu\""]
     expect reset_link(admin, 7).json_at("canceled") == "[]"
     expect summary(antenna.fetch()) == "2: E 7, F 8"
   })

@@ -1,0 +1,119 @@
+// The lines of the log that say what a restore has undone.
+import json
+import server/scenarios { Checkpoint, checkpoint, set_disk_fault, start }
+import ./desk { cancel, ids_in, log_in, new_operator, queue, queue_sequence, with_server }
+
+with scenarios
+
+const by_ann = `"ann@example.edu"`
+const by_admin = `"admin@example.edu"`
+
+// Returns the rest of each line that reports this event.
+fn logged(since: Checkpoint, event: Str) -> List<Text> {
+  since.log_lines().filter_map(line => line.cut_text("{event} ").1)
+}
+
+test "a queued command is logged once, with all that it takes to queue it again" {
+  with_server(() => {
+    ann = new_operator(log_in("admin"), "ann")
+    since = checkpoint()
+    repeater = ann.with_header("idempotency-key", "k")
+    slew = `{"name":"SLEW","arguments":["10","20"],"is_urgent":true}`
+    urgent = repeater.post("/commands", slew).text_at("id")
+    expect repeater.post("/commands", slew).text_at("id") == urgent
+    other = ann.post("/commands", `{"name":"SLEW","arguments":["10 20"]}`).text_at("id")
+    sequence = ann.post(
+      "/sequences",
+      `{"commands":[{"name":"A"},{"name":"B"}],"expires_at":"2030-05-01T16:12:00.000001+02:00"}`,
+    )
+
+    expect ann.post("/commands", `{"name":"C","is_urgent":1}`).status() == 400
+    [a, b] = ids_in(sequence) else panic("two")
+    rest = "arguments=[] is_urgent=false sequence={sequence.text_at("id")}"
+      + " expires_at=2030-05-01T14:12:00.000001Z"
+    expect logged(since, "command queued") == [
+      "command={urgent} operator={by_ann} name=SLEW arguments=[\"10\", \"20\"] is_urgent=true",
+      "command={other} operator={by_ann} name=SLEW arguments=[\"10 20\"] is_urgent=false",
+      "command={a} operator={by_ann} name=A {rest}",
+      "command={b} operator={by_ann} name=B {rest}",
+    ]
+  })
+}
+
+// Returns what's logged of a command's arguments.
+fn logged_arguments(arguments: List<Text>) -> Text {
+  since = checkpoint()
+  body = json.object().put("name", "A").put("arguments", arguments).finish()
+  expect log_in("admin").post("/commands", body).status() == 201
+  [line] = logged(since, "command queued") else panic("it's logged once")
+  (line.cut_text(" arguments=").1 else panic("it has arguments")).trim_suffix(" is_urgent=false")
+}
+
+test "arguments can't start a line, and are cut short only past 1,000 bytes in all" {
+  with_server(() => {
+    expect logged_arguments(["a\nb", "", `", "\`]) == `["a\x0ab", "", "\x22, \x22\x5c"]`
+
+    (most, escapes) = ("a".repeat(999), `\x01`.repeat(1_000))
+    expect logged_arguments(["\u{1}".repeat(1_000), ""]) == "[\"{escapes}\", \"\"]"
+    expect logged_arguments([most, "b"]) == "[\"{most}\", \"b\"]"
+    expect logged_arguments([most, "bc", "d"]) == "[\"{most}\", \"b\"] arguments_cut=true"
+    expect logged_arguments([most, "é"]) == "[\"{most}\", \"\"] arguments_cut=true"
+    expect logged_arguments(List.filled(32, "a".repeat(1_024)))
+      == "[\"{most}a\"] arguments_cut=true"
+  })
+}
+
+test "a cancel and a withdrawal are logged once, with who did them" {
+  with_server(() => {
+    admin = log_in("admin")
+    (ann, bo) = (new_operator(admin, "ann"), new_operator(admin, "bo"))
+    [a, b] = ids_in(queue_sequence(ann, ["A", "B"])) else panic("two")
+    (c, d) = (queue(ann, "C"), queue(ann, "D"))
+
+    since = checkpoint()
+    expect cancel(ann, b).status() == 200 and cancel(ann, a).status() == 200
+    expect cancel(bo, c).status() == 403
+    for status in [204, 404] {
+      expect admin.delete("/operators/Ann@example.edu").status() == status
+    }
+
+    expect logged(since, "operator withdrawn") == ["operator={by_ann} admin={by_admin}"]
+    expect logged(since, "command canceled") == [
+      "command={a} by={by_ann}",
+      "command={b} by={by_ann}",
+      "command={c} by={by_admin}",
+      "command={d} by={by_admin}",
+    ]
+  })
+}
+
+test "a command that's canceled by an admin's removal is logged" {
+  with_server(() => {
+    id = queue(log_in("admin"), "A")
+    since = checkpoint()
+    start([
+      "ADMIN_EMAIL=bo@example.edu",
+      "ADMIN_PASSWORD=bo's password",
+      "REMOVE_ADMIN=admin@example.edu",
+    ])
+    expect logged(since, "command canceled") == ["command={id} by=admin_removal"]
+  })
+}
+
+test "a request that's refused after its edits were made logs none of them" {
+  set_time_limit(120s)
+  with_server(() => {
+    admin = log_in("admin")
+    desk.approve(admin, "admin")
+    for size in List.filled(9, 100) + [99] { _ = queue_sequence(admin, List.filled(size, "A")) }
+
+    since = checkpoint()
+    expect desk.try_sequence(admin, ["B", "C"]).status() == 409
+    expect admin.delete("/operators/admin@example.edu").status() == 403
+    set_disk_fault(:full)
+    expect admin.post("/commands", `{"name":"D"}`).status() == 507
+    for event in ["command queued", "command canceled", "operator withdrawn"] {
+      expect logged(since, event) == []
+    }
+  })
+}
