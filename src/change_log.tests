@@ -1,7 +1,10 @@
 // The lines of the log that say what a restore has undone.
 import json
-import server/scenarios { Checkpoint, checkpoint, set_disk_fault, start }
-import ./desk { cancel, ids_in, log_in, new_operator, queue, queue_sequence, with_server }
+import server/scenarios { Checkpoint, TestClient, checkpoint, set_disk_fault, start, wait }
+import ./desk {
+  Antenna, cancel, ids_in, log_in, new_operator, queue, queue_sequence, queue_urgent, reset_link,
+  with_server,
+}
 
 with scenarios
 
@@ -114,6 +117,80 @@ test "a request that's refused after its edits were made logs none of them" {
     expect admin.post("/commands", `{"name":"D"}`).status() == 507
     for event in ["command queued", "command canceled", "operator withdrawn"] {
       expect logged(since, event) == []
+    }
+  })
+}
+
+type Place = Int where 0 <= it <= 3
+
+type Step =
+  | add(by_admin: Bool, is_urgent: Bool)
+  | add_sequence(by_admin: Bool, expires: Bool)
+  | cancel(by_admin: Bool, Place)  // The newest command is in place 0.
+  | fetch
+  | pause
+  | reset
+  | withdraw
+  | remove_admin
+
+// Returns the ids of the commands that a query lists, oldest first.
+fn listed(client: TestClient, query: Str) -> List<Text> {
+  ids_in(client.get("/commands?limit=200{query}")).reversed()
+}
+
+test "whatever is done, the log names just the commands that were queued or canceled by it" (
+  steps: List<Step>,
+) {
+  set_time_limit(120s)
+  with_server(() => {
+    var admin_name = "admin", admin = log_in("admin"), ann = new_operator(admin, "ann")
+    var antenna = Antenna(admin)
+    _ = admin.patch("/link", `{"window_size":1}`)
+    for number, step in steps {
+      (known, canceled) = (listed(admin, ""), listed(admin, "&state=canceled"))
+      is_anns = step is :add(false, _) | :add_sequence(false, _) | :cancel(false, _)
+      caller = if is_anns { ann } else { admin }
+      var by = if is_anns { by_ann } else { "\"{admin_name}@example.edu\"" }
+
+      since = checkpoint()
+      match step {
+        :add(_, is_urgent) => _ = if is_urgent {
+          queue_urgent(caller, "A")
+        } else {
+          queue(caller, "A")
+        }
+        :add_sequence(_, expires) => {
+          _ = queue_sequence(caller, ["B", "C", "D"], expires_in: if expires { 1m } else { none })
+        }
+        :cancel(_, place) => _ = cancel(caller, known.reversed().get(place) else "unknown")
+        :fetch => _ = antenna.fetch()
+        :pause => wait(1m)
+        :reset => expect reset_link(admin, 0).status() == 200
+        :withdraw => {
+          expect admin.delete("/operators/ann@example.edu").status() == 204
+          wait(12m)  // so that the hourly limit on an address's mail isn't reached
+          ann = new_operator(admin, "ann")
+        }
+        :remove_admin => {
+          start([
+            "ADMIN_EMAIL=admin{number}@example.edu",
+            "ADMIN_PASSWORD=admin{number}'s password",
+            "REMOVE_ADMIN={admin_name}@example.edu",
+          ])
+          admin_name = "admin{number}"
+          admin = log_in(admin_name)
+          by = "admin_removal"
+        }
+      }
+
+      added = listed(admin, "").filter(id => not known.has(id))
+      expect logged(since, "command queued").map(line => copy line.cut_text(" name=").0)
+        == added.map(id => "command={id} operator={by}")
+
+      ended = listed(admin, "&state=canceled").filter(id => not canceled.has(id))
+      expect logged(since, "command canceled") == ended.map(id => "command={id} by={by}")
+      expect logged(since, "operator withdrawn")
+        == if step is :withdraw { ["operator={by_ann} admin={by}"] } else { [] }
     }
   })
 }
