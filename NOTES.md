@@ -33,6 +33,7 @@ None.
     ahead.
 18. Once an admin's password is changed, neither the old one nor a session from before works.
 19. No password is ever logged.
+20. Each queued command, canceled command and withdrawal is logged once, after it's saved.
 
 ## Other rules
 - An acknowledgement covers only the frame that it names. If the spacecraft acknowledges

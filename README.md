@@ -134,16 +134,42 @@ There are two limits:
 - **A late acknowledgement from before a reset applies to a new frame that has the same counter,**
   since the two can't be told apart.
 
-**To restore a backup,** don't count on the halt:
-1. Stop the control machine's fetches, restore data/, and start the desk. An admin who was removed
-   since the backup is back, so name them in `REMOVE_ADMIN` again.
-2. Check `GET /operators` and `GET /keys`, and repeat any withdrawal or revocation since the backup.
-3. Compare `GET /commands` with the log. Cancel each queued command that was sent or canceled since
-   the backup, which cancels the rest of its sequence too. Queue again any that's missing and still
-   wanted.
-4. Reset the link, to the counter that the spacecraft expects next.
-5. Let the control machine fetch. If its `last_batch` is ahead, that halts the link, so reset it
+## Restoring a backup
+
+Don't count on the halt. Follow these steps, with the log from the time of the backup on:
+1. Stop the control machine's fetches and the desk, replace data/ with the backup, and start the
+   desk. The admins are as they were, with their old passwords and sessions. So for each
+   `admin removed` line, restart with that `REMOVE_ADMIN` again, and for each `admin password set`
+   line, with that admin's new password.
+2. Withdraw the operator of each `operator withdrawn` line again. Revoke the key whose id ends each
+   `DELETE /keys/:id` line. Then check `GET /operators` and `GET /keys`.
+3. Cancel each command in `GET /commands?state=queued` that has a `frame sent` or `command canceled`
+   line, which cancels the rest of its sequence too.
+4. Each `command queued` line since the backup is a command that's now missing. Queue it again if
+   it's still wanted, and has no `frame sent`, `command canceled` or `command expired` line. Those
+   that share a `sequence` go in one request, in the log's order.
+5. Reset the link, to the counter that the spacecraft expects next.
+6. Let the control machine fetch. If its `last_batch` is ahead, that halts the link, so reset it
    once more, to the same counter.
+
+## The log
+
+The log goes to standard error. Keep it in a file outside data/, since a restore needs it. Each of
+these lines follows the time, and is written once its change has been saved:
+
+    command queued command=ID operator="ann@example.edu" name=SLEW arguments=["10", "20"] is_urgent=true
+    command canceled command=ID by="ann@example.edu"
+    operator withdrawn operator="ann@example.edu" admin="admin@example.edu"
+
+- A command of a sequence also has `sequence=ID`, and its `not_before` and `expires_at` if it has any.
+- **Only the first 1,000 bytes of a command's arguments are logged,** counting them all together. If
+  there were more, the line has `arguments_cut=true`, and its operator has to supply the rest.
+  Quotes, backslashes and control characters are escaped, as in `\x0a` for a newline.
+- Each canceled command gets one line. `by` is whoever canceled it, withdrew its operator or reset
+  the link, or else `admin_removal`.
+- A refused request logs none of these, and nor does a repeat that gets its first reply again.
+- **A line can be lost,** if the desk crashes or its disk fails just as it saves, or if the log's
+  disk is full or whatever reads it stalls.
 
 ## Changing an admin's password
 

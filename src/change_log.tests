@@ -40,6 +40,9 @@ test "a queued command is logged once, with all that it takes to queue it again"
       "command={a} operator={by_ann} name=A {rest}",
       "command={b} operator={by_ann} name=B {rest}",
     ]
+
+    _ = ann.post("/sequences", `{"commands":[{"name":"C"}],"not_before":"2030-05-01T14:00:00Z"}`)
+    expect logged(since, "command queued")[4].ends_with(" not_before=2030-05-01T14:00:00.000Z")
   })
 }
 

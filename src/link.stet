@@ -81,7 +81,6 @@ fn reset(caller: Staff<Text>, request: Request, wanted: Reset) -> Response {
     )
 
     for id in abandoned { tx.log_after_commit("command abandoned command={id}") }
-    for id in canceled { tx.log_after_commit("command canceled command={id}") }
     http.json_of(200, ResetView { link: format.Flat(view(state, tx.now)), abandoned, canceled })
   })
 }

@@ -3,6 +3,7 @@ part uplink
 
 import server/saved_state { Tx }
 import server/store
+import ./change_log
 import ./command { Command, Send, Sequence, Status, state_name }
 import ./window { Frame, Serial, Unsent, Window, WindowSize }
 
@@ -384,6 +385,10 @@ fn skips_no_serial(earlier: Window, later: Window) -> Bool {
 pub State is saved_state.Stored {
   keeps_members = true
   keeps_jobs = true
+
+  fn add_to_change(before: State, edit after: State, edit tx: Tx) {
+    change_log.log_changes(before, after, edit tx)
+  }
 
   fn rules(before: State, after: State, edit tx: Tx) {
     // A new table won't compile until it's listed here.

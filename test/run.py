@@ -52,7 +52,10 @@ with running(STET_MEMORY=MEMORY) as server:
     assert read_log().count('frame sent operator="ann@example.edu"') == WINDOW
     assert read_log().count('frame resent operator="ann@example.edu"') == RESENDS * (WINDOW - 1)
     assert re.findall(r"command abandoned command=(\w+)", read_log()) == sent and len(sent) == WINDOW
+    assert read_log().count("arguments_cut=true") == read_log().count("command queued") == 2 * (QUOTA + WINDOW)
+    assert len(re.findall(r'command canceled command=\w+ by="admin@', read_log())) == QUOTA
 
 # The largest removal of an admin.
 with running(STET_MEMORY=MEMORY, ADMIN_EMAIL="bo@example.edu", REMOVE_ADMIN=ADMIN["email"]):
     assert counters(call(key, "POST", "/antenna/fetch", {"last_batch": 0})) == []
+    assert read_log().count("by=admin_removal") == QUOTA

@@ -71,4 +71,5 @@ with running(STET_MEMORY=MEMORY) as server:
     server.terminate()
     assert server.wait(30) == 0
     assert sorted(re.findall(r'command expired command=(\w+) operator="admin@', read_log())) == sorted(expired)
+    assert re.findall(r"command queued command=(\w+)", read_log())[:200] == ids_in(first) + second
     assert "is stuck" not in read_log()
