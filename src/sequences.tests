@@ -2,8 +2,8 @@ import json
 import tasks
 import server/scenarios { checkpoint, move_clock, power_loss, start, wait }
 import ./desk {
-  Antenna, cancel, column, ids_in, is_conflict, log_in, new_operator, queue, queue_sequence,
-  reset_link, states_of, summary, try_sequence, with_server,
+  Antenna, cancel, column, desk_time, ids_in, is_conflict, log_in, new_operator, queue,
+  queue_sequence, reset_link, states_of, summary, try_sequence, with_server,
 }
 
 with scenarios
@@ -231,5 +231,27 @@ test "a time needs its zone, and is shown in UTC" {
     ] {
       expect column(admin.post("/sequences", with_time(field, given)), field) == shown
     }
+  })
+}
+
+test "a sequence waits for its not_before just after the clock is set back" {
+  with_server(() => {
+    admin = log_in("admin")
+    var antenna = Antenna(admin)
+    _ = queue(admin, "A")
+    expect summary(antenna.fetch()) == "1: A 0"
+    _ = antenna.acknowledge([0])
+
+    move_clock(-50s)
+    not_before = desk_time() + 40s
+    _ = queue_sequence(admin, ["BURN"], due_in: 40s)
+    _ = queue(admin, "B")
+    expect summary(antenna.fetch()) == "2: B 1"
+    _ = antenna.acknowledge([1])
+
+    wait(not_before - 1s - desk_time())
+    expect antenna.counters() == []
+    wait(2s)
+    expect summary(antenna.fetch()) == "3: BURN 2"
   })
 }
