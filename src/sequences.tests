@@ -2,7 +2,7 @@ import json
 import tasks
 import server/scenarios { checkpoint, move_clock, power_loss, start, wait }
 import ./desk {
-  Antenna, cancel, column, desk_time, ids_in, is_conflict, log_in, new_operator, queue,
+  Antenna, cancel, column, counters_in, desk_time, ids_in, is_conflict, log_in, new_operator, queue,
   queue_sequence, reset_link, states_of, summary, try_sequence, with_server,
 }
 
@@ -253,5 +253,48 @@ test "a sequence waits for its not_before just after the clock is set back" {
     expect antenna.counters() == []
     wait(2s)
     expect summary(antenna.fetch()) == "3: BURN 2"
+  })
+}
+
+// The store waits out a step back of up to a minute, and follows a longer one.
+table Step | by: Duration {
+  slight   | -200ms
+  small    | -3s
+  longest  | -59s
+  followed | -61s
+  forward  | 20s
+}
+
+table Delay | length: Duration {
+  moment    | 100ms
+  seconds   | 2s
+  long      | 40s
+}
+
+test "however the clock is stepped, a sequence begins in the first fetch at which it's due" (
+  rounds: List<(Step, Delay, Delay?)>,
+) {
+  set_time_limit(120s)
+  with_server(() => {
+    admin = log_in("admin")
+    var antenna = Antenna(admin), waiting = List<(Text, Moment)>()
+    _ = admin.patch("/link", `{"window_size":256}`)
+    for number, (step, delay, pause) in rounds {
+      move_clock(step.by)
+      sequence = queue_sequence(admin, ["{number}"], due_in: delay.length)
+      not_before = time.parse(sequence.text_at("commands.0.not_before")) else panic("it's a time")
+      waiting.push((ids_in(sequence)[0], not_before))
+      if pause is some(it) { wait(it.length) }
+
+      began = desk_time()
+      batch = antenna.fetch()
+      ended = desk_time()
+      for (id, due) in waiting {
+        expect if batch.contains(id) { due <= ended } else { due > began }
+      }
+
+      waiting.retain(((id, _)) => not batch.contains(id))
+      _ = antenna.acknowledge(counters_in(batch))
+    }
   })
 }

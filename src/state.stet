@@ -374,6 +374,16 @@ fn State.is_in_turn(self, sequence: Sequence, id: Str, counter: u16) -> Bool {
   })
 }
 
+// Whether each sequence that has begun since `before` is due at `time`.
+fn State.begins_nothing_early(self, before: State, time: Moment) -> Bool {
+  @queue.all_changes(before.queue, (id, was, _) => {
+    sequence = was?.sequence else return true
+    sequence.id == before.begun
+      or not sequence.is_early(time)
+      or @commands.get(id)?.status is not some(:sent(_))
+  })
+}
+
 // Whether each serial that has been given out since `earlier` belongs to a pending frame.
 fn skips_no_serial(earlier: Window, later: Window) -> Bool {
   added = later.next_serial - earlier.next_serial
@@ -506,14 +516,12 @@ pub State is saved_state.Stored {
 
     tx.guard_rule("nothing is sent at or after its expires_at", is_in_time)
 
-    is_due = queue.all_changes(before.queue, (id, was, _) => {
-      sequence = was?.sequence else return true
-      sequence.id == before.begun
-        or not sequence.is_early(tx.now)
-        or commands.get(id)?.status is not some(:sent(_))
-    })
-
+    is_due = after.begins_nothing_early(before, tx.now)
     tx.guard_rule("a sequence never begins before its not_before", is_due)
+
+    // `tx.now` stands still through a step back of up to a minute, so it can be ahead of the clock.
+    is_due_by_clock = after.begins_nothing_early(before, Clock.now())
+    tx.guard_rule("a sequence never begins early by the machine's clock", is_due_by_clock)
 
     is_unbroken = queue.all_changes(before.queue, (id, was, _) => {
       sequence = was?.sequence else return true

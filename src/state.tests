@@ -194,6 +194,17 @@ test "a sequence is sent only from its not_before until its expires_at" {
   expect broken[3] == "nothing is sent at or after its expires_at"
 }
 
+test "a sequence never begins early by the machine's clock, even if the store's time is ahead" {
+  not_before = Clock.now() + 1ms
+  var before = State {}
+  before.enqueue("a", Command { ..ping, sequence: Sequence { id: "s", not_before } })
+  var after = copy before, tx = saved_state.fake_tx("antenna", not_before)
+  _ = after.send_frames(0, not_before)
+  saved_state.run_rules(before, after, edit tx)
+  expect tx.broken_rule.map(it => "{it.text()}")
+    == "a sequence never begins early by the machine's clock"
+}
+
 test "a sequence goes out from its start, on consecutive counters" {
   rule = "a sequence goes out from its start, on consecutive counters"
   skipped = each("a", "b")
