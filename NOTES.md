@@ -23,8 +23,8 @@ None.
 11. Only an admin's reset abandons a command or breaks the sequence of counters, and an abandoned
     command is never sent again.
 12. A removed admin's account can never be used again.
-13. A sequence never begins before its `not_before`, and none of its commands is sent or resent at
-    or after its `expires_at`.
+13. A sequence never begins before its `not_before` by the machine's clock, however little that has
+    been set back. None of its commands is sent or resent at or after its `expires_at`.
 14. A sequence is queued whole or not at all. Those of its commands that go out are its first ones,
     in order, on consecutive counters. Not even an urgent command interrupts one that has begun.
 15. A command that has expired stays expired.

@@ -112,6 +112,9 @@ transmitted. One that's fetched just before `expires_at` may reach the spacecraf
 time for resends** when you choose `expires_at`, such as a few times `resend_after_seconds`, since a
 frame that's lost near the end stops the link for everyone.
 
+The desk's clock is the machine's, except that it stands still through a step back of up to a
+minute. A sequence doesn't begin until both have reached its `not_before`.
+
 ## Halts and resets
 
 A fetch whose `last_batch` is above the desk's shows that the desk has forgotten a batch, and halts
@@ -216,6 +219,7 @@ the same start. If the address isn't an admin's, it logs a warning and removes n
 - New frames take the next counters. First comes the rest of the sequence that has begun, then the
   urgent commands, and then the others that are due. In each group the oldest is first. So only that
   sequence or an older urgent command can take a counter ahead of a queued urgent one.
+- No sequence begins while the machine's clock, as the fetch read it, is before its `not_before`.
 - A queued command that's due and hasn't expired is left waiting only if the window is full.
 - A canceled, expired, acknowledged or abandoned command is never sent, and a resent one keeps its
   counter.
@@ -271,6 +275,7 @@ halt, and raises the batch number to the highest that the halt recorded.
 **Checked on every write, and not proved:**
 - A new command names the approved operator or admin who queued it.
 - An operator has at most 1,000 commands waiting.
+- No sequence begins early by the machine's clock, which is read again for this check.
 - A sequence goes out from its first command, on consecutive counters, and doesn't go on after an
   abandoned one.
 - A queued command can't become `expired` before its `expires_at`, or anything else from then on.

@@ -53,7 +53,7 @@ fn fetch(caller: SignedIn<Text>, wanted: Fetch) -> Batch {
 
     expiry.expire_begun(edit state, edit tx)
     was_halted = state.is_halted()
-    next = next_batch(edit state, wanted, tx.now)
+    next = next_batch(edit state, wanted, tx.now, Clock.now())
     if next is not :batch(_) { tx.allow_when_full() }
     if next is :halted and not was_halted {
       tx.log_after_commit(
@@ -83,7 +83,7 @@ fn fetch(caller: SignedIn<Text>, wanted: Fetch) -> Batch {
   reply
 }
 
-fn next_batch(edit state: State, wanted: Fetch, now: Moment) -> Answer {
+fn next_batch(edit state: State, wanted: Fetch, now: Moment, clock: Moment) -> Answer {
   spec was = old state
 
   // A fetch that's ahead of the desk halts the link. It gets nothing, and nor does any later one.
@@ -100,9 +100,9 @@ fn next_batch(edit state: State, wanted: Fetch, now: Moment) -> Answer {
   }
 
   claim if result is :batch(reply) {
-    any State.send_frames(_, seen, at) returned sends {
+    any State.send_frames(_, seen, at, by_clock) returned sends {
       seen == wanted.last_batch
-        and at == now
+        and (at, by_clock) == (now, clock)
         and reply.frames.size == sends.size
         and every i, frame in reply.frames {
           Send { counter, command_id, operator, is_resend, .. } = sends[i]
@@ -125,7 +125,7 @@ fn next_batch(edit state: State, wanted: Fetch, now: Moment) -> Answer {
   if state.is_halted() { return :halted }
   if not state.window.stale_counters(now).is_empty() { return :stale }
 
-  frames = state.send_frames(wanted.last_batch, now).map(send => {
+  frames = state.send_frames(wanted.last_batch, now, clock).map(send => {
     Send { counter, command_id, operator, is_resend, .. } = send
     Command { name, arguments, .. } = state.command_of(command_id)
     FrameView { counter, command_id, name, arguments, operator, is_resend }

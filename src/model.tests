@@ -21,6 +21,7 @@ data Model {
   plans: List<Plan> = [],
   rows: List<Row> = [],
   now: Int = 0,
+  lag: Int = 0,  // how far the machine's clock is behind `now`, which waits for it
   is_halted: Bool = false,
   abandoned: List<(Text, Int)> = [],
   canceled: List<Text> = [],
@@ -34,6 +35,8 @@ fn Model.window_start(self) -> Int {
 }
 
 fn Model.waiting(self) -> List<Text> { @plans.flat_map(plan => plan.ids) }
+
+fn Model.clock(self) -> Int { @now - @lag }
 
 fn Model.set_clock(edit self, now: Int) {
   @now = now
@@ -62,7 +65,9 @@ fn Model.stale(self) -> List<Int> {
 fn Model.next_plan(self) -> Int? {
   @plans.find_where(plan => plan.has_begun and not plan.ids.is_empty())
     else @plans.find_where(plan => plan.is_urgent and not plan.ids.is_empty())
-    else @plans.find_where(plan => not plan.ids.is_empty() and (plan.not_before else @now) <= @now)
+    else @plans.find_where(
+      plan => not plan.ids.is_empty() and (plan.not_before else @clock()) <= @clock()
+    )
 }
 
 // Returns each frame's counter, its command and whether it's a resend.
@@ -132,6 +137,7 @@ type Step =
   | acknowledge(Near)
   | pause(Few)
   | set_clock_back(Few)
+  | slip_clock(Few)  // The desk waits out this step back.
   | resize(Few)
   | reset(Near)
 
@@ -190,7 +196,7 @@ test "the desk agrees with the model, across the wrap" (
         expect desk.is_halted() == model.is_halted
         if model.is_halted or not model.stale().is_empty() { continue }
 
-        sends = desk.send_frames(batch_seen, now)
+        sends = desk.send_frames(batch_seen, now, Moment.from_seconds(model.clock()))
         expect sends.map(send => (Int(send.counter), send.command_id, send.is_resend))
           == model.fetch(was_reply_lost)
         expect sends.all(send => send.operator == send.command_id)
@@ -217,7 +223,12 @@ test "the desk agrees with the model, across the wrap" (
         counter = model.counter(model.window_start() + distance)
         expect desk.acknowledge(u16(counter), now) == model.acknowledge(counter)
       }
-      :pause(tens) => model.set_clock(model.now + 10 * tens)
+      :pause(tens) => {
+        waited_out = min(model.lag, 10 * tens)
+        model.lag -= waited_out
+        model.set_clock(model.now + 10 * tens - waited_out)
+      }
+      :slip_clock(tens) => model.lag += 10 * tens
       :set_clock_back(tens) => {
         run_expiry_job(edit desk, now)
         model.set_clock(model.now - 10 * tens)

@@ -14,7 +14,7 @@ const ping = Command {
 fn broken_rule(is_halted: Bool = false, make_edit: fn(edit State)) -> Text? {
   var before = State {}
   before.enqueue("sent", ping)
-  _ = before.send_frames(0, Moment.epoch())
+  _ = before.send_frames(0, Moment.epoch(), Moment.epoch())
   before.enqueue("a", ping)
   if is_halted { before.halt_if_behind(2) }
   var after = copy before, tx = saved_state.fake_tx("stranger", Moment.epoch())
@@ -135,7 +135,7 @@ test "only a reset skips a counter" {
   sends_next = each(false, true)
   broken = broken_rule(state => {
     state.window = Window(2)
-    if sends_next { _ = state.send_frames(1, Moment.epoch()) }
+    if sends_next { _ = state.send_frames(1, Moment.epoch(), Moment.epoch()) }
   })
 
   expect broken == "only a reset skips a counter"
@@ -151,7 +151,7 @@ test "nothing is sent while the link is halted" {
   was_halted = each(false, true)
   broken = broken_rule(is_halted: was_halted, state => {
     state.forgotten_batch = none
-    _ = state.send_frames(1, Moment.epoch())
+    _ = state.send_frames(1, Moment.epoch(), Moment.epoch())
     state.halt_if_behind(3)
   })
 
@@ -162,7 +162,7 @@ test "the queue is filled from data that was saved without one" {
   var state = State {}
   for id in ["a", "b", "c", "d"] { state.enqueue(id, Command { ..ping, operator: id }) }
   state.window = Window(size: 1)
-  _ = state.send_frames(0, Moment.epoch())
+  _ = state.send_frames(0, Moment.epoch(), Moment.epoch())
   _ = state.cancel("c")
 
   state.queue = store.Table()
@@ -186,7 +186,7 @@ fn at(second: Int) -> Moment { Moment.from_seconds(second) }
 
 test "a sequence is sent only from its not_before until its expires_at" {
   broken = [9, 10, 19, 20].map(second => {
-    broken_sequence_rule(second, state => _ = state.send_frames(0, at(15)))
+    broken_sequence_rule(second, state => _ = state.send_frames(0, at(15), at(15)))
   })
 
   expect broken[0] == "a sequence never begins before its not_before"
@@ -199,7 +199,7 @@ test "a sequence never begins early by the machine's clock, even if the store's 
   var before = State {}
   before.enqueue("a", Command { ..ping, sequence: Sequence { id: "s", not_before } })
   var after = copy before, tx = saved_state.fake_tx("antenna", not_before)
-  _ = after.send_frames(0, not_before)
+  _ = after.send_frames(0, not_before, not_before)
   saved_state.run_rules(before, after, edit tx)
   expect tx.broken_rule.map(it => "{it.text()}")
     == "a sequence never begins early by the machine's clock"
@@ -210,12 +210,12 @@ test "a sequence goes out from its start, on consecutive counters" {
   skipped = each("a", "b")
   after_skip = broken_sequence_rule(15, state => {
     state.set_status(skipped, :canceled)
-    _ = state.send_frames(0, at(15))
+    _ = state.send_frames(0, at(15), at(15))
   })
 
   after_gap = broken_sequence_rule(15, state => {
     state.set_status("a", :sent(65_534))
-    _ = state.send_frames(0, at(15))
+    _ = state.send_frames(0, at(15), at(15))
   })
 
   expect after_skip == rule and after_gap == rule

@@ -1,10 +1,12 @@
 // What a fetch, an acknowledgement and a reset do to the stored data.
 part of state
 
-// Whether the command is queued, and its time lets it go out.
-spec fn State.is_ready(self, id: Text, now: Moment) -> Bool {
+// Whether the command is queued, and its times let it go out. `now` is the store's time, and
+// `clock` is the machine's, which is earlier while the store waits out a step back.
+spec fn State.is_ready(self, id: Text, now: Moment, clock: Moment) -> Bool {
   @queue.row(id) is some(waiting)
-    and (@has_begun(id) or (waiting.sequence?.not_before else now) <= now)
+    and (@has_begun(id)
+      or if waiting.sequence?.not_before is some(start) { start <= now and start <= clock })
     and not (waiting.sequence?.expires_at is some(end) and end <= now)
 }
 
@@ -39,7 +41,7 @@ fn State.urgent_ids(self) -> List<Text> {
 // Returns the ids of the commands that go ahead of older ones, in the order that they're to go out.
 fn State.front_of_line(self, now: Moment) -> List<Text> {
   claim every id: Text {
-    result.has(id) == (@is_ready(id, now) and (@has_begun(id) or @is_urgent(id)))
+    result.has(id) == (@is_ready(id, now, now) and (@has_begun(id) or @is_urgent(id)))
   }
 
   claim every j in 0..result.size {
@@ -49,20 +51,23 @@ fn State.front_of_line(self, now: Moment) -> List<Text> {
   rest = @queued_in(@begun).filter(id => not @waiting(id).has_ended(now))
   urgent = @urgent_ids()
   prove every id in rest { @has_begun(id) and not @is_urgent(id) }
-  prove every id in urgent { @is_urgent(id) and not @has_begun(id) and @is_ready(id, now) }
+  prove every id in urgent {
+    @is_urgent(id) and not @has_begun(id) and @is_ready(id, now, now)
+  }
+
   rest + urgent
 }
 
 // Returns the ids of up to `count` queued commands, in the order that they're to go out.
-fn State.next_in_line(self, count: Int, now: Moment) -> List<Text> {
+fn State.next_in_line(self, count: Int, now: Moment, clock: Moment) -> List<Text> {
   claim result.size <= max(count, 0)
-  claim every id in result { @is_ready(id, now) }
+  claim every id in result { @is_ready(id, now, clock) }
   claim every j in 0..result.size {
     every i in 0..j { @is_ahead(result[i], result[j]) }
   }
 
   claim every id: Text {
-    if @is_ready(id, now) and not result.has(id) {
+    if @is_ready(id, now, clock) and not result.has(id) {
       result.size >= count and every taken in result { @is_ahead(taken, id) }
     }
   }
@@ -77,7 +82,7 @@ fn State.next_in_line(self, count: Int, now: Moment) -> List<Text> {
     }
 
     invariant every id: Text {
-      if @is_ready(id, now) and not ids.has(id) {
+      if @is_ready(id, now, clock) and not ids.has(id) {
         if @has_begun(id) or @is_urgent(id) {
           ids.size >= count and every taken in ids { @is_ahead(taken, id) }
         } else {
@@ -90,7 +95,9 @@ fn State.next_in_line(self, count: Int, now: Moment) -> List<Text> {
     waiting = row.value()
     if waiting.is_urgent_single() { continue }
     if waiting.sequence is some(sequence)
-        and (sequence.id == @begun or sequence.is_early(now) or sequence.has_ended(now)) {
+        and (sequence.id == @begun
+          or sequence.is_early(min(now, clock))
+          or sequence.has_ended(now)) {
       continue
     }
 
@@ -114,8 +121,8 @@ pub fn State.halt_if_behind(edit self, batch_seen: Int) {
 }
 
 // Records the next batch as sent, and returns it. `batch_seen` is the last that reached the
-// antenna.
-pub fn State.send_frames(edit self, batch_seen: Int, now: Moment) -> List<Send> {
+// antenna. Everything goes by `now`, but a sequence also waits for the machine's `clock` to begin.
+pub fn State.send_frames(edit self, batch_seen: Int, now: Moment, clock: Moment) -> List<Send> {
   // A desk that has forgotten a batch can't tell what the spacecraft already has.
   proved require batch_seen <= @last_batch and not @is_halted()
 
@@ -177,7 +184,7 @@ pub fn State.send_frames(edit self, batch_seen: Int, now: Moment) -> List<Send> 
     frame = @window.pending[i]
     frame.serial == was.window.next_serial + i - kept
       and frame.sent_at == now
-      and was.is_ready(frame.command_id, now)
+      and was.is_ready(frame.command_id, now, clock)
       and frame.expires_at == was.queue.row(frame.command_id)?.sequence?.expires_at
       and @status_of(frame.command_id) == :sent(frame.counter())
   }
@@ -195,7 +202,7 @@ pub fn State.send_frames(edit self, batch_seen: Int, now: Moment) -> List<Send> 
   }
 
   claim every id: Text {
-    if was.is_ready(id, now) and @status_of(id) == :queued {
+    if was.is_ready(id, now, clock) and @status_of(id) == :queued {
       @window.pending.first()?.serial == @window.next_serial - @window.size
         and every i in kept..@window.pending.size {
           was.is_ahead(@window.pending[i].command_id, id)
@@ -256,9 +263,20 @@ pub fn State.send_frames(edit self, batch_seen: Int, now: Moment) -> List<Send> 
   }
 
   first_new = @window.next_serial
-  waiting = @next_in_line(@window.room(), now).map(id => {
+  waiting = @next_in_line(@window.room(), now, clock).map(id => {
     Unsent { command_id: id, expires_at: @waiting(id).sequence?.expires_at }
   })
+
+  prove every id: Text {
+    if was.is_urgent(id) {
+      every j in 0..waiting.size {
+        sent = waiting[j].command_id
+        (was.is_urgent(sent) and sent < id)
+          or was.has_begun(sent)
+          or any i in 0..=j { waiting[i].command_id == id }
+      }
+    }
+  }
 
   if waiting.last() is some(newest) { @begun = @waiting(newest.command_id).sequence?.id }
   frames = @window.offer(waiting, now, missed_last_offer: batch_seen != @last_batch)
