@@ -21,9 +21,9 @@ goes ahead of the queue. NOTES.md has the finer rules.
 | `HOST`, `PORT`, `DATA` | Where it listens and keeps its data: 127.0.0.1, 8080 and data/ by default |
 
 Give it 512 MB of memory, which is enough for the largest requests. Commands and sends are kept on
-disk for good, so watch the disk: once it's full, fetches are refused until there's room. Back up
-data/ before upgrading, since an earlier release may not open the data afterward. The first start
-on data from before there were sequences takes longer, as it indexes every command.
+disk for good, so watch the disk: once it's full, fetches are refused until there's room. Make a backup
+before upgrading (see Making a backup), since an earlier release may not open the data afterward.
+The first start on data from before there were sequences takes longer, as it indexes every command.
 
 The admin logs in, approves an operator and creates the antenna's key. `$ADMIN` and `$ANN` stand for
 the `token` in a reply, `$KEY` for the `key`, and `$CODE` for the mailed code.
@@ -136,6 +136,16 @@ There are two limits:
   desk then carries on from the backup, and may repeat a command that was acknowledged since.
 - **A late acknowledgement from before a reset applies to a new frame that has the same counter,**
   since the two can't be told apart.
+
+## Making a backup
+
+**A copy of a running desk can't be relied on.** Its files change as they're copied, so the desk may
+refuse the copy as damaged or incomplete, even if the copying reported no error. Between passes:
+1. Stop the desk with SIGTERM or Ctrl-C, and wait until its process has exited.
+2. Copy all of data/, or the folder that `DATA` names, to a new folder: `cp -RLp data backup && sync`.
+   Check that this succeeded.
+3. Start the desk again, and note the time, since a restore needs the log from then on.
+4. Keep the copy on another machine, and as private as data/, since it has the hashes of passwords.
 
 ## Restoring a backup
 
@@ -297,4 +307,4 @@ halt, and raises the batch number to the highest that the halt recorded.
 
 The tests include a plain model of the spec, generated requests before and during a pass, generated
 passes around a restore, and simulated crashes and races. They also run the built server at its
-largest sizes, on old releases' data, and with a history that's larger than its memory.
+largest sizes, on old releases' data, on a backup, and with a history that's larger than its memory.
