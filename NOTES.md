@@ -47,7 +47,9 @@ None.
   and the link halts when the control machine repeats it.
 - `first_counter` can be set only while the batch number is 0, so not once a frame has been sent or
   a reset has ended a halt.
-- A reset that repeats an `idempotency-key` isn't done again.
+- An `idempotency-key` lasts 24 hours from the request that was carried out. In that time a repeat,
+  even of a reset, gets the first reply and isn't done again. Afterward it's carried out as a new
+  request, so a command or a sequence is queued again, and a reset is done again.
 - The desk has no schedule of passes. Unacknowledged frames wait for the next fetch, however late,
   unless their sequence has an `expires_at`.
 - A fetch's 400 comes before `halted`, and `halted` before `stale`.
@@ -60,7 +62,8 @@ None.
   list.
 - A sequence's times may be null, and its `not_before` may have passed. They're kept to the
   microsecond. A space for the `T`, and an offset such as `+02` or `+0200`, are accepted too.
-- A sequence that repeats an `idempotency-key` gets the first reply, even after its `expires_at`.
+- A sequence that repeats an `idempotency-key` within its 24 hours gets the first reply, even after
+  its `expires_at`.
 - If the clock is set back to before a frame's last send, the frame counts as overdue. But a running
   desk waits out a step of up to a minute, which delays resends by that much.
 - A fetch ignores the `idempotency-key` header, so it never replays frames that have since been

@@ -48,7 +48,7 @@ The operator enrols and queues a command, and the antenna sends it:
 |-|-|-|
 | Anyone | `POST /enrol/code`, `POST /enrol`, `POST /login` | As above |
 | | `GET /healthz` | Says that the server is up |
-| Operator or admin | `POST /commands` | Queues a command, which may have `is_urgent`. Send an `idempotency-key` header to make a retry safe |
+| Operator or admin | `POST /commands` | Queues a command, which may have `is_urgent`. Send an `idempotency-key` header to make a retry safe for 24 hours |
 | | `GET /commands`, `GET /commands/:id` | Shows commands, newest first, as `queued`, `sent`, `acknowledged`, `canceled`, `expired` or `abandoned`. `?state=` lists just one of those |
 | | `POST /sequences`, `GET /sequences/:id` | Queues 1 to 100 commands together, and shows them in order. It takes an `idempotency-key` too |
 | | `GET /commands/:id/sends` | Lists a command's send and resends, with the counter and who queued it |
@@ -64,6 +64,12 @@ The operator enrols and queues a command, and the antenna sends it:
 
 The lists of commands and sends take `?limit=` (up to 200) and `?from=`, which is the last page's
 `next`.
+
+**An `idempotency-key` lasts 24 hours** from the request that was carried out, and repeats don't
+extend that. Until then, a repeat gets the first reply and does nothing. Afterward it's a new
+request: a command or a sequence is queued again with new ids, and a reset is done again, which
+abandons whatever has been sent since and is unacknowledged. So before a later retry, check
+`GET /commands` or `GET /link`.
 
 **The control machine** fetches, transmits all of that reply's frames in order, and then fetches
 again with the reply's `batch` as `last_batch`. It sends 0 if it doesn't know. If a reply is lost,

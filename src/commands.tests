@@ -80,6 +80,20 @@ test "a command is queued once for each idempotency key, and survives a power fa
   })
 }
 
+test "an idempotency key lasts 24 hours, and a repeat after that is queued again" {
+  (early, late) = each((23h, 25h), (24h - 1m, 24h + 1m))
+  with_server(() => {
+    admin = log_in("admin")
+    repeater = admin.with_header("idempotency-key", "k")
+    id = queue(repeater, "DEPLOY")
+    wait(early)
+    expect queue(repeater, "DEPLOY") == id
+    wait(late - early)
+    expect queue(repeater, "DEPLOY") != id
+    expect names_in_state(admin, "queued") == "DEPLOY, DEPLOY"
+  })
+}
+
 test "a command's send and resends are on record, with who queued it" {
   with_server(() => {
     admin = log_in("admin")

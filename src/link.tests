@@ -115,3 +115,19 @@ test "a reset that's retried with its idempotency key doesn't abandon later comm
     expect admin.get("/commands/{id}").text_at("state") == "sent"
   })
 }
+
+test "a reset is done again once its idempotency key is 24 hours old" {
+  with_server(() => {
+    admin = log_in("admin")
+    var antenna = Antenna(admin)
+    repeater = admin.with_header("idempotency-key", "k")
+    first = reset_link(repeater, 7)
+    id = queue(admin, "PING")
+    expect antenna.counters() == [7]
+
+    wait(23h)
+    expect reset_link(repeater, 7).body == first.body
+    wait(2h)
+    expect reset_link(repeater, 7).text_at("abandoned.0") == id
+  })
+}
