@@ -86,7 +86,7 @@ None.
   hour, and ends when its address enrols or is withdrawn.
 - An address gets five codes at once, and then one every 12 minutes. Requests from before its
   approval count too, and one that's over the limit gets the usual reply and no mail.
-- A session lasts 30 days.
+- A session lasts 30 days. An account keeps 20, and a further login ends the least recently used.
 - The case of ASCII letters in an address doesn't matter, but that of others does. So élise@ and
   Élise@ are approved and withdrawn separately, though only one of them can have an account.
 - Withdrawing an operator removes their account and cancels their queued commands, due or not.

@@ -144,8 +144,13 @@ test "after any restarts, an account has one password, and only the sessions beg
       for session in ended { expect session.get("/link").status() == 401 }
       for tried in Password.all.filter(it => it is not :empty) {
         is_right = accounts.get(person.account)?.password == tried.value
-        expect try_password(person.account, tried.value).status()
-          == if is_right { 200 } else { 401 }
+        reply = try_password(person.account, tried.value)
+        expect reply.status() == if is_right { 200 } else { 401 }
+
+        // An account keeps only 20 sessions, so these would in the end push out the one below.
+        if is_right {
+          expect as_user("trial").with_login(reply).post("/logout", "").status() == 204
+        }
       }
 
       for name in accounts.keys() {
