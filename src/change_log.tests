@@ -138,7 +138,13 @@ type Step =
 
 // Returns the ids of the commands that a query lists, oldest first.
 fn listed(client: TestClient, query: Str) -> List<Text> {
-  ids_in(client.get("/commands?limit=200{query}")).reversed()
+  var ids = List<Text>(), from = ""
+  loop {
+    page = client.get("/commands?limit=200&from={from}{query}")
+    ids += ids_in(page)
+    if page.json_at("next") == "null" { return ids.reversed() }
+    from = page.text_at("next")
+  }
 }
 
 test "whatever is done, the log names just the commands that were queued or canceled by it" (
