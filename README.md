@@ -21,7 +21,7 @@ goes ahead of the queue. NOTES.md has the finer rules.
 | `HOST`, `PORT`, `DATA` | Where it listens and keeps its data: 127.0.0.1, 8080 and data/ by default |
 
 Give it 512 MB of memory, which is enough for the largest requests. Commands and sends are kept on
-disk for good, so watch the disk: once it's full, fetches are refused until there's room. Make a backup
+disk for good, so watch the disk: once it's full, fetches are refused until there's room. Back up
 before upgrading (see Making a backup), since an earlier release may not open the data afterward.
 The first start on data from before there were sequences takes longer, as it indexes every command.
 
@@ -148,8 +148,8 @@ There are two limits:
 **A copy of a running desk can't be relied on.** Its files change as they're copied, so the desk may
 refuse the copy as damaged or incomplete, even if the copying reported no error. Between passes:
 1. Stop the desk with SIGTERM or Ctrl-C, and wait until its process has exited.
-2. Copy all of data/, or the folder that `DATA` names, to a new folder: `cp -RLp data backup && sync`.
-   Check that this succeeded.
+2. Copy all of data/, or the folder that `DATA` names, to a folder that doesn't exist yet:
+   `cp -RLp data backup && sync`. Check that this succeeded.
 3. Start the desk again, and note the time, since a restore needs the log from then on.
 4. Keep the copy on another machine, and as private as data/, since it has the hashes of passwords.
 
@@ -180,7 +180,7 @@ these lines follows the time, and is written once its change has been saved:
     command canceled command=ID by="ann@example.edu"
     operator withdrawn operator="ann@example.edu" admin="admin@example.edu"
 
-- A command of a sequence also has `sequence=ID`, and its `not_before` and `expires_at` if it has any.
+- A command of a sequence also has `sequence=ID`, and any `not_before` and `expires_at`.
 - **Only the first 1,000 bytes of a command's arguments are logged,** counting them all together. If
   there were more, the line has `arguments_cut=true`, and its operator has to supply the rest.
   Quotes, backslashes and control characters are escaped, as in `\x0a` for a newline.
@@ -291,7 +291,8 @@ halt, and raises the batch number to the highest that the halt recorded.
 **Checked on every write, and not proved:**
 - A new command names the approved operator or admin who queued it.
 - An operator has at most 1,000 commands waiting.
-- No sequence begins early by the machine's clock, which is read again for this check.
+- No sequence begins early by the machine's clock, which is read again for this check. A step back
+  between that and the reply can't be seen.
 - A sequence goes out from its first command, on consecutive counters, and doesn't go on after an
   abandoned one.
 - A queued command can't become `expired` before its `expires_at`, or anything else from then on.
