@@ -1,22 +1,14 @@
 // Changing an admin's password, by a restart with another ADMIN_PASSWORD.
-import json
 import server/scenarios {
-  Reply, TestClient, anonymous, as_user, checkpoint, power_loss, run_command, send_sigterm, start,
+  TestClient, as_user, checkpoint, power_loss, run_command, send_sigterm, start,
 }
-import ./desk { Antenna, log_in, new_operator, queue, summary, try_log_in, with_server }
+import ./desk {
+  Antenna, log_in, logged, new_operator, queue, start_with_admin, summary, try_log_in, with_server,
+}
 
 with scenarios
 
 const new_password = "a brand new password"
-
-fn start_with(name: Str, password: Str) {
-  start(["ADMIN_EMAIL={name}@example.edu", "ADMIN_PASSWORD={password}"])
-}
-
-fn try_password(name: Str, password: Str) -> Reply {
-  body = json.object().put("email", "{name}@example.edu").put("password", password)
-  anonymous().post("/login", body.finish())
-}
 
 test "a new password ends the old one and its sessions, and the rest stays" {
   with_server(() => {
@@ -26,20 +18,19 @@ test "a new password ends the old one and its sessions, and the rest stays" {
     ann = new_operator(admin, "ann")
     _ = queue(admin, "A")
     for unchanged in ["admin's password", ""] {
-      start_with("admin", unchanged)
+      start_with_admin("admin", unchanged)
       expect admin.get("/link").status() == 200
     }
 
-    start_with("Admin", new_password)
+    start_with_admin("Admin", new_password)
     expect admin.get("/link").status() == 401 and try_log_in("admin").status() == 401
-    renewed = as_user("admin").with_login(try_password("admin", new_password))
+    renewed = as_user("admin").with_login(try_log_in("admin", new_password))
     expect summary(antenna.fetch()) == "1: A 0"
     _ = queue(ann, "B")
 
     start([])
     expect renewed.get("/operators").text_at("operators.0.email") == "ann@example.edu"
-    expect since.log_lines().filter_map(line => line.cut_text("admin password set").1)
-      == [`, and sessions ended admin="admin@example.edu"`]
+    expect logged(since, "admin password set") == [`, and sessions ended admin="admin@example.edu"`]
     for password in ["admin's password", new_password] {
       expect since.places_reached(password) == []
     }
@@ -55,7 +46,7 @@ test "a password that a new admin couldn't have stops the start, and the old one
     expect refusal.exit_code == 2 and refusal.stderr.contains("ADMIN_PASSWORD")
     expect not refusal.stderr.contains(bad)
 
-    start_with("admin", "")
+    start_with_admin("admin", "")
     expect admin.get("/link").status() == 200 and try_log_in("admin").status() == 200
   })
 }
@@ -65,8 +56,8 @@ test "an operator's account isn't changed, and the log says that the password wa
   with_server(() => {
     ann = new_operator(log_in("admin"), "ann")
     since = checkpoint()
-    start_with("ann", password)
-    expect try_log_in("ann").status() == 200 and try_password("ann", password).status() == 401
+    start_with_admin("ann", password)
+    expect try_log_in("ann").status() == 200 and try_log_in("ann", password).status() == 401
     expect ann.get("/link").status() == 200 and ann.get("/operators").status() == 403
     expect since.was_logged("warn: ADMIN_PASSWORD")
   })
@@ -76,11 +67,11 @@ test "whatever fails as it starts, the desk ends up with the last password that 
   set_time_limit(5m)
   with_server(() => {
     admin = log_in("admin")
-    simulate(() => start_with("admin", new_password))
+    simulate(() => start_with_admin("admin", new_password))
     expect admin.get("/link").status() == 401 and try_log_in("admin").status() == 401
-    expect try_password("admin", new_password).status() == 200
+    expect try_log_in("admin", new_password).status() == 200
 
-    start_with("admin", "admin's password")
+    start_with_admin("admin", "admin's password")
     expect admin.get("/link").status() == 401 and try_log_in("admin").status() == 200
   })
 }
@@ -135,16 +126,12 @@ test "after any restarts, an account has one password, and only the sessions beg
       }
 
       if loses_power { power_loss() }
-      start([
-        "ADMIN_EMAIL={person.typed}@example.edu",
-        "ADMIN_PASSWORD={password.value}",
-        "REMOVE_ADMIN={leaver?.typed else "eve"}@example.edu",
-      ])
+      start_with_admin(person.typed, password.value, removed: leaver?.typed else "eve")
 
       for session in ended { expect session.get("/link").status() == 401 }
       for tried in Password.all.filter(it => it is not :empty) {
         is_right = accounts.get(person.account)?.password == tried.value
-        reply = try_password(person.account, tried.value)
+        reply = try_log_in(person.account, tried.value)
         expect reply.status() == if is_right { 200 } else { 401 }
 
         // An account keeps only 20 sessions, so these would in the end push out the one below.
@@ -156,7 +143,7 @@ test "after any restarts, an account has one password, and only the sessions beg
       for name in accounts.keys() {
         edit account = accounts.get(name) else panic("it's one of the keys")
         current = account.password else continue
-        session = account.session else as_user(name).with_login(try_password(name, current))
+        session = account.session else as_user(name).with_login(try_log_in(name, current))
         expect session.get("/operators").status() == if account.is_admin { 200 } else { 403 }
         account.session = session
       }

@@ -1,18 +1,10 @@
 import server/scenarios { checkpoint, power_loss, run_command, send_sigterm, start }
 import ./desk {
-  Antenna, approve, log_in, mailed_code, new_operator, queue, queue_sequence, states_of, summary,
-  try_enrol, try_log_in, with_server,
+  Antenna, approve, log_in, mailed_code, new_operator, queue, queue_sequence, start_with_admin,
+  states_of, summary, try_enrol, try_log_in, with_server,
 }
 
 with scenarios
-
-fn start_with_admin(name: Str, removed: Str) {
-  start([
-    "ADMIN_EMAIL={name}@example.edu",
-    "ADMIN_PASSWORD={name}'s password",
-    "REMOVE_ADMIN={removed}@example.edu",
-  ])
-}
 
 test "a removed admin is shut out, and only their unsent commands are canceled" {
   with_server(() => {

@@ -1,5 +1,5 @@
 import server/scenarios { checkpoint, kill, move_clock, power_loss, set_disk_fault, start, wait }
-import ./desk { Antenna, counters_in, log_in, new_key, new_operator, queue, with_server }
+import ./desk { Antenna, counters_in, log_in, logged, new_key, new_operator, queue, with_server }
 
 with scenarios
 
@@ -149,8 +149,7 @@ test "the log has one line for each frame, with its own operator, counter and ba
     wait(30s)
     for _ in 0..2 { _ = antenna.fetch() }
 
-    lines = since.log_lines().filter_map(line => line.cut_text("info: frame ").1)
-    expect lines == [
+    expect logged(since, "info: frame") == [
       "sent operator=\"admin@example.edu\" command=\"{first}\" counter=0 batch=1",
       "resent operator=\"admin@example.edu\" command=\"{first}\" counter=0 batch=2",
       "sent operator=\"ann@example.edu\" command=\"{second}\" counter=1 batch=2",

@@ -2,19 +2,14 @@
 import json
 import server/scenarios { Checkpoint, TestClient, checkpoint, set_disk_fault, start, wait }
 import ./desk {
-  Antenna, cancel, ids_in, log_in, new_operator, queue, queue_sequence, queue_urgent, reset_link,
-  with_server,
+  Antenna, cancel, ids_in, log_in, logged, new_operator, queue, queue_sequence, queue_urgent,
+  reset_link, start_with_admin, with_server,
 }
 
 with scenarios
 
 const by_ann = `"ann@example.edu"`
 const by_admin = `"admin@example.edu"`
-
-// Returns the rest of each line that reports this event.
-fn logged(since: Checkpoint, event: Str) -> List<Text> {
-  since.log_lines().filter_map(line => line.cut_text("{event} ").1)
-}
 
 test "a queued command is logged once, with all that it takes to queue it again" {
   with_server(() => {
@@ -97,11 +92,7 @@ test "a command that's canceled by an admin's removal is logged" {
   with_server(() => {
     id = queue(log_in("admin"), "A")
     since = checkpoint()
-    start([
-      "ADMIN_EMAIL=bo@example.edu",
-      "ADMIN_PASSWORD=bo's password",
-      "REMOVE_ADMIN=admin@example.edu",
-    ])
+    start_with_admin("bo", removed: "admin")
     expect logged(since, "command canceled") == ["command={id} by=admin_removal"]
   })
 }
@@ -181,11 +172,7 @@ test "whatever is done, the log names just the commands that were queued or canc
           ann = new_operator(admin, "ann")
         }
         :remove_admin => {
-          start([
-            "ADMIN_EMAIL=admin{number}@example.edu",
-            "ADMIN_PASSWORD=admin{number}'s password",
-            "REMOVE_ADMIN={admin_name}@example.edu",
-          ])
+          start_with_admin("admin{number}", removed: admin_name)
           admin_name = "admin{number}"
           admin = log_in(admin_name)
           by = "admin_removal"

@@ -2,7 +2,7 @@
 import io
 import json { Json }
 import server/scenarios {
-  Reply, TestClient, anonymous, as_user, becomes_true, checkpoint, last_as_reply,
+  Checkpoint, Reply, TestClient, anonymous, as_user, becomes_true, checkpoint, last_as_reply,
   mail_relay_address, send_sigterm, start,
 }
 import ./main
@@ -43,9 +43,26 @@ pub fn restore(backup: Backup) {
   start([])
 }
 
-pub fn try_log_in(name: Str) -> Reply {
-  body = json.object().put("email", "{name}@example.edu").put("password", "{name}'s password")
-  anonymous().post("/login", body.finish())
+fn usual_password(name: Str) -> Text { "{name}'s password" }
+
+// Restarts the server with this admin's settings. They stay for later starts, as `removed` does.
+pub fn start_with_admin(name: Str, password: Text? = none, removed: Text? = none) {
+  var settings: List<Text> = [
+    "ADMIN_EMAIL={name}@example.edu",
+    "ADMIN_PASSWORD={password else usual_password(name)}",
+  ]
+  if removed is some(leaver) { settings.push("REMOVE_ADMIN={leaver}@example.edu") }
+  start(settings)
+}
+
+// Returns the rest of each line of the log that reports this event.
+pub fn logged(since: Checkpoint, event: Str) -> List<Text> {
+  since.log_lines().filter_map(line => line.cut_text(event).1?.trim_prefix(" "))
+}
+
+pub fn try_log_in(name: Str, password: Text? = none) -> Reply {
+  body = json.object().put("email", "{name}@example.edu")
+  anonymous().post("/login", body.put("password", password else usual_password(name)).finish())
 }
 
 pub fn log_in(name: Str) -> TestClient { as_user(name).with_login(try_log_in(name)) }
@@ -70,7 +87,7 @@ pub fn mailed_code(name: Str) -> Text {
 }
 
 pub fn try_enrol(name: Str, code: Str) -> Reply {
-  body = json.object().put("email", "{name}@example.edu").put("password", "{name}'s password")
+  body = json.object().put("email", "{name}@example.edu").put("password", usual_password(name))
   anonymous().post("/enrol", body.put("code", code).finish())
 }
 

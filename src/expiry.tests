@@ -2,15 +2,11 @@ import server/scenarios {
   Checkpoint, TestClient, checkpoint, kill, move_clock, power_loss, start, wait,
 }
 import ./desk {
-  Antenna, cancel, column, ids_in, is_conflict, log_in, names_in_state, new_operator, queue,
-  queue_sequence, reset_link, states_of, summary, try_sequence, with_server,
+  Antenna, cancel, column, ids_in, is_conflict, log_in, logged, names_in_state, new_operator, queue,
+  queue_sequence, reset_link, start_with_admin, states_of, summary, try_sequence, with_server,
 }
 
 with scenarios
-
-fn expiry_lines(since: Checkpoint) -> List<Text> {
-  since.log_lines().filter_map(line => line.cut_text("command expired ").1)
-}
 
 fn lines_for(ids: [Text], operator: Str) -> List<Text> {
   ids.map(id => "command={id} operator=\"{operator}@example.edu\"")
@@ -39,7 +35,8 @@ test "queued commands expire with no fetch, and take no counter" {
     power_loss()
     start([])
     expect summary(antenna.fetch()) == "1: C 0"
-    expect expiry_lines(since) == lines_for(ids, "ann") and not since.was_logged("error:")
+    expect logged(since, "command expired") == lines_for(ids, "ann")
+      and not since.was_logged("error:")
   })
 }
 
@@ -119,7 +116,8 @@ test "a command counts as expired even before the job has got to it" {
 
     wait(2s)
     expect names_in_state(admin, "expired") == "D, C, B"
-    expect expiry_lines(since) == lines_for(ids_in(begun)[1..] + ids_in(waiting), "ann")
+    expect logged(since, "command expired")
+      == lines_for(ids_in(begun)[1..] + ids_in(waiting), "ann")
   })
 }
 
@@ -129,13 +127,9 @@ test "a removed admin's commands that ended while the desk was down are expired,
     kill()
     wait(2h)
     since = checkpoint()
-    start([
-      "ADMIN_EMAIL=bo@example.edu",
-      "ADMIN_PASSWORD=bo's password",
-      "REMOVE_ADMIN=admin@example.edu",
-    ])
+    start_with_admin("bo", removed: "admin")
     expect states_of(log_in("bo"), sequence) == "expired"
-    expect expiry_lines(since) == lines_for(ids_in(sequence), "admin")
+    expect logged(since, "command expired") == lines_for(ids_in(sequence), "admin")
   })
 }
 

@@ -1,6 +1,6 @@
 import json
 import server/scenarios { checkpoint, power_loss, start, wait }
-import ./desk { Antenna, log_in, new_operator, queue, reset_link, summary, with_server }
+import ./desk { Antenna, log_in, logged, new_operator, queue, reset_link, summary, with_server }
 
 with scenarios
 
@@ -60,8 +60,7 @@ test "a reset abandons the sent commands, and the queued ones take counters from
     expect since.was_logged(
       `link reset admin="admin@example.edu" old_next_counter=2 next_counter=0`
     )
-    expect since.log_lines().filter_map(line => line.cut_text("command abandoned ").1)
-      == ["command={a}", "command={c}"]
+    expect logged(since, "command abandoned") == ["command={a}", "command={c}"]
 
     power_loss()
     start([])

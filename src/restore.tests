@@ -1,7 +1,7 @@
 // What the desk does once it has been restored from a backup, and knows less than the antenna.
 import server/scenarios { Reply, TestClient, checkpoint, power_loss, start, wait }
 import ./desk {
-  Antenna, back_up, counters_in, log_in, queue, reset_link, restore, summary, with_server,
+  Antenna, back_up, counters_in, log_in, logged, queue, reset_link, restore, summary, with_server,
 }
 
 with scenarios
@@ -23,8 +23,7 @@ test "a restored desk doesn't repeat a command that was acknowledged after the b
     power_loss()
     start([])
     expect is_halt(antenna.fetch_after(0)) and admin.get("/link").json_at("is_halted") == "true"
-    expect since.log_lines().count(line => line.contains("link halted")) == 1
-    expect since.was_logged("link halted last_batch=1 desk_batch=0")
+    expect logged(since, "link halted") == ["last_batch=1 desk_batch=0"]
     expect admin.get("/commands/{id}").text_at("state") == "queued"
     expect admin.get("/commands/{id}/sends").int_at("sends.size") == 0
 

@@ -2,8 +2,8 @@ import json
 import tasks
 import server/scenarios { checkpoint, move_clock, power_loss, start, wait }
 import ./desk {
-  Antenna, cancel, column, counters_in, desk_time, ids_in, is_conflict, log_in, new_operator, queue,
-  queue_sequence, reset_link, states_of, summary, try_sequence, with_server,
+  Antenna, cancel, column, counters_in, desk_time, ids_in, is_conflict, log_in, logged,
+  new_operator, queue, queue_sequence, reset_link, states_of, summary, try_sequence, with_server,
 }
 
 with scenarios
@@ -133,7 +133,7 @@ test "a reset cancels the rest of a sequence that has begun, even if it abandons
     reply = reset_link(admin, 7)
     expect reply.json_at("abandoned") == if is_acknowledged { "[]" } else { json.encode([a, b]) }
     expect reply.json_at("canceled") == json.encode([c, d])
-    expect since.log_lines().filter_map(line => line.cut_text("command canceled ").1)
+    expect logged(since, "command canceled")
       == ["command={c} by=\"admin@example.edu\"", "command={d} by=\"admin@example.edu\""]
     expect reset_link(admin, 7).json_at("canceled") == "[]"
     expect summary(antenna.fetch()) == "2: E 7, F 8"
