@@ -51,7 +51,7 @@ test "after a lost reply, its frames go out again ahead of the new ones" {
     admin = log_in("admin")
     var antenna = Antenna(admin)
     _ = queue(admin, "FIRST")
-    expect antenna.client.post("/antenna/fetch", `{"last_batch":0}`).int_at("frames.size") == 1
+    expect antenna.fetch_after(0).int_at("frames.size") == 1
     _ = queue(admin, "SECOND")
     expect antenna.counters() == [0, 1] and antenna.counters() == []
   })
@@ -60,10 +60,10 @@ test "after a lost reply, its frames go out again ahead of the new ones" {
 test "any number of lost replies in a row are noticed" {
   with_server(() => {
     admin = log_in("admin")
-    machine = Antenna(admin).client
+    antenna = Antenna(admin)
     for lost in 0..5 {
       _ = queue(admin, "PING")
-      batch = machine.post("/antenna/fetch", `{"last_batch":0}`)
+      batch = antenna.fetch_after(0)
       expect counters_in(batch) == List.filled_by(lost + 1, counter => counter)
     }
   })
@@ -73,13 +73,13 @@ test "only a live key fetches frames, and it can do nothing else" {
   with_server(() => {
     admin = log_in("admin")
     key = new_key(admin, "mast")
-    machine = desk.key_client(key)
-    expect admin.post("/antenna/fetch", `{"last_batch":0}`).status() == 401
-    expect machine.post("/commands", `{"name":"PING"}`).status() == 401
-    expect machine.post("/antenna/fetch", `{"last_batch":0}`).status() == 200
+    antenna = Antenna { client: desk.key_client(key) }
+    expect Antenna { client: admin }.fetch_after(0).status() == 401
+    expect antenna.client.post("/commands", `{"name":"PING"}`).status() == 401
+    expect antenna.fetch_after(0).status() == 200
 
     _ = admin.delete("/keys/{key.text_at("id")}")
-    expect machine.post("/antenna/fetch", `{"last_batch":0}`).status() == 401
+    expect antenna.fetch_after(0).status() == 401
   })
 }
 
@@ -107,11 +107,11 @@ test "an acknowledged frame isn't sent again, even to a fetch that repeats its i
   with_server(() => {
     admin = log_in("admin")
     var antenna = Antenna(admin)
-    repeater = antenna.client.with_header("idempotency-key", "k")
+    repeater = Antenna { client: antenna.client.with_header("idempotency-key", "k") }
     for _ in 0..3 { _ = queue(admin, "PING") }
-    expect counters_in(repeater.post("/antenna/fetch", `{"last_batch":0}`)) == [0, 1, 2]
+    expect counters_in(repeater.fetch_after(0)) == [0, 1, 2]
     expect antenna.acknowledge([1]).status() == 200
-    expect counters_in(repeater.post("/antenna/fetch", `{"last_batch":0}`)) == [0, 2]
+    expect counters_in(repeater.fetch_after(0)) == [0, 2]
 
     power_loss()
     start([])

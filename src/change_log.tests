@@ -2,8 +2,8 @@
 import json
 import server/scenarios { Checkpoint, TestClient, checkpoint, set_disk_fault, start, wait }
 import ./desk {
-  Antenna, cancel, ids_in, log_in, logged, new_operator, queue, queue_sequence, queue_urgent,
-  reset_link, start_with_admin, with_server,
+  Antenna, cancel, fill_queue, ids_in, log_in, logged, new_operator, queue, queue_sequence,
+  queue_urgent, reset_link, start_with_admin, with_server,
 }
 
 with scenarios
@@ -102,7 +102,7 @@ test "a request that's refused after its edits were made logs none of them" {
   with_server(() => {
     admin = log_in("admin")
     desk.approve(admin, "admin")
-    for size in List.filled(9, 100) + [99] { _ = queue_sequence(admin, List.filled(size, "A")) }
+    fill_queue(admin, 999)
 
     since = checkpoint()
     expect desk.try_sequence(admin, ["B", "C"]).status() == 409

@@ -51,7 +51,7 @@ test "commands are listed by the state that they're now in" {
     _ = antenna.acknowledge([0])
     _ = reset_link(admin, 2)
     _ = antenna.fetch()
-    _ = admin.post("/commands/{ids[5]}/cancel", "")
+    _ = desk.cancel(admin, ids[5])
 
     states = ["acknowledged", "abandoned", "sent", "canceled", "queued"]
     expect states.map(state => names_in_state(admin, state)) == ["A", "B", "D, C", "F", "H, G, E"]
@@ -126,27 +126,24 @@ test "its operator or an admin cancels a command, which leaves no gap in the cou
     var antenna = Antenna(admin)
     (ann, bo) = (new_operator(admin, "ann"), new_operator(admin, "bo"))
     ids = List.filled_by(4, _ => queue(ann, "PING"))
-    expect bo.post("/commands/{ids[0]}/cancel", "").status() == 403
-    expect ann.post("/commands/{ids[1]}/cancel", "").text_at("state") == "canceled"
-    expect admin.post("/commands/{ids[2]}/cancel", "").text_at("state") == "canceled"
+    expect desk.cancel(bo, ids[0]).status() == 403
+    expect desk.cancel(ann, ids[1]).text_at("state") == "canceled"
+    expect desk.cancel(admin, ids[2]).text_at("state") == "canceled"
 
     expect antenna.counters() == [0, 1]
     expect ann.get("/commands/{ids[3]}").int_at("counter") == 1
-    expect ann.post("/commands/{ids[0]}/cancel", "").status() == 409
+    expect desk.cancel(ann, ids[0]).status() == 409
   })
 }
 
 test "a command that's canceled during a fetch is either canceled or sent, never both" {
   with_server(() => {
     admin = log_in("admin")
-    machine = Antenna(admin).client
+    antenna = Antenna(admin)
     id = queue(admin, "PING")
     (canceled, batch) = simulate(
       only: [],
-      () => tasks.all(
-        () => admin.post("/commands/{id}/cancel", ""),
-        () => machine.post("/antenna/fetch", `{"last_batch":0}`),
-      ),
+      () => tasks.all(() => desk.cancel(admin, id), () => antenna.fetch_after(0)),
     )
 
     expect (canceled.status(), batch.int_at("frames.size")) is (200, 0) | (409, 1)

@@ -143,6 +143,12 @@ pub fn queue_sequence(
   reply
 }
 
+// Queues this many commands named OLD, in the fewest sequences.
+pub fn fill_queue(operator: TestClient, count: Size) {
+  names = List<Text>.filled(count, "OLD")
+  for chunk in names.chunks(100) { _ = queue_sequence(operator, chunk) }
+}
+
 pub fn ids_in(sequence: Reply) -> List<Text> {
   List.filled_by(sequence.int_at("commands.size"), i => sequence.text_at("commands.{i}.id"))
 }

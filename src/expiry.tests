@@ -2,8 +2,9 @@ import server/scenarios {
   Checkpoint, TestClient, checkpoint, kill, move_clock, power_loss, start, wait,
 }
 import ./desk {
-  Antenna, cancel, column, ids_in, is_conflict, log_in, logged, names_in_state, new_operator, queue,
-  queue_sequence, reset_link, start_with_admin, states_of, summary, try_sequence, with_server,
+  Antenna, cancel, column, fill_queue, ids_in, is_conflict, log_in, logged, names_in_state,
+  new_operator, queue, queue_sequence, reset_link, start_with_admin, states_of, summary,
+  try_sequence, with_server,
 }
 
 with scenarios
@@ -138,7 +139,7 @@ test "commands stop counting toward the 1,000 at their expires_at" {
   with_server(() => {
     admin = log_in("admin")
     for _ in 0..2 { _ = queue_sequence(admin, ["A", "B"], expires_in: 30m) }
-    for size in List.filled(9, 100) + [96] { _ = queue_sequence(admin, List.filled(size, "C")) }
+    fill_queue(admin, 996)
     expect try_sequence(admin, ["D"]).status() == 409
 
     outrun_job(admin)

@@ -1,6 +1,9 @@
 import json
 import server/scenarios { checkpoint, power_loss, start, wait }
-import ./desk { Antenna, log_in, logged, new_operator, queue, reset_link, summary, with_server }
+import ./desk {
+  Antenna, cancel, is_conflict, log_in, logged, new_operator, queue, reset_link, summary,
+  with_server,
+}
 
 with scenarios
 
@@ -75,8 +78,7 @@ test "a reset abandons the sent commands, and the queued ones take counters from
     shown = admin.get("/commands/{c}")
     expect shown.text_at("state") == "abandoned" and shown.int_at("counter") == 1
     expect admin.get("/commands/{c}/sends").int_at("sends.size") == 1
-    refusal = admin.post("/commands/{a}/cancel", "")
-    expect refusal.status() == 409 and refusal.text_at("error") == "already_sent"
+    expect is_conflict(cancel(admin, a), "already_sent")
   })
 }
 

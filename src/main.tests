@@ -3,7 +3,7 @@ import server/access_test { Customer }
 import server/request_search
 import server/scenarios { set_disk_fault }
 import ./desk {
-  Antenna, approve, log_in, mailed_code, new_operator, queue, queue_sequence, queue_urgent,
+  Antenna, approve, cancel, log_in, mailed_code, new_operator, queue, queue_sequence, queue_urgent,
   try_enrol, with_server,
 }
 
@@ -31,7 +31,7 @@ fn set_up_team(name: Str, stage: Stage) -> Customer {
     _ = antenna.acknowledge([65_535])
   }
 
-  _ = operator.post("/commands/{queue(operator, name)}/cancel", "")
+  _ = cancel(operator, queue(operator, name))
   _ = queue_sequence(operator, [name, name, name], expires_in: 1m)
   _ = queue_sequence(operator, [name], due_in: 10s, expires_in: 1h)
   _ = queue_urgent(operator, name)

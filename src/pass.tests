@@ -59,11 +59,9 @@ test "fetches at the same time share one window, and each begins at its start" w
   with_server(() => {
     admin = log_in("admin")
     _ = admin.patch("/link", `{"window_size":2}`)
-    machine = Antenna(admin).client
+    antenna = Antenna(admin)
     ids = ["A", "B", "C"].map(name => queue(admin, name))
-    batches = simulate(only: [], () => {
-      tasks.map_index(3, _ => machine.post("/antenna/fetch", `{"last_batch":0}`))
-    })
+    batches = simulate(only: [], () => { tasks.map_index(3, _ => antenna.fetch_after(0)) })
 
     expect batches.all(batch => counters_in(batch) == [0, 1])
     expect admin.get("/commands/{ids[0]}/sends").int_at("sends.size") == 3

@@ -1,12 +1,11 @@
 // What the desk does once it has been restored from a backup, and knows less than the antenna.
-import server/scenarios { Reply, TestClient, checkpoint, power_loss, start, wait }
+import server/scenarios { TestClient, checkpoint, power_loss, start, wait }
 import ./desk {
-  Antenna, back_up, counters_in, log_in, logged, queue, reset_link, restore, summary, with_server,
+  Antenna, back_up, cancel, counters_in, is_conflict, log_in, logged, queue, reset_link, restore,
+  summary, with_server,
 }
 
 with scenarios
-
-fn is_halt(reply: Reply) -> Bool { reply.status() == 409 and reply.text_at("error") == "halted" }
 
 test "a restored desk doesn't repeat a command that was acknowledged after the backup" {
   with_server(() => {
@@ -19,15 +18,16 @@ test "a restored desk doesn't repeat a command that was acknowledged after the b
 
     restore(backup)
     since = checkpoint()
-    expect is_halt(antenna.fetch()) and is_halt(antenna.fetch_after(0))
+    expect is_conflict(antenna.fetch(), "halted") and is_conflict(antenna.fetch_after(0), "halted")
     power_loss()
     start([])
-    expect is_halt(antenna.fetch_after(0)) and admin.get("/link").json_at("is_halted") == "true"
+    expect is_conflict(antenna.fetch_after(0), "halted")
+      and admin.get("/link").json_at("is_halted") == "true"
     expect logged(since, "link halted") == ["last_batch=1 desk_batch=0"]
     expect admin.get("/commands/{id}").text_at("state") == "queued"
     expect admin.get("/commands/{id}/sends").int_at("sends.size") == 0
 
-    expect admin.post("/commands/{id}/cancel", "").status() == 200
+    expect cancel(admin, id).status() == 200
     next = queue(admin, "B")
     link =
       `"window_size":8,"resend_after_seconds":30,"next_counter":1,"unacknowledged":[],"stale":[]`
@@ -36,7 +36,7 @@ test "a restored desk doesn't repeat a command that was acknowledged after the b
     expect summary(antenna.fetch_after(1)) == "2: B 1"
     expect summary(antenna.fetch_after(1)) == "3: B 1 resent"
 
-    expect is_halt(antenna.fetch_after(4))
+    expect is_conflict(antenna.fetch_after(4), "halted")
     expect antenna.acknowledge([1]).json_at("applied") == "[1]"
     expect admin.get("/commands/{next}").text_at("state") == "acknowledged"
   })
@@ -54,7 +54,7 @@ test "a fetch that's over a billion batches ahead is refused, and changes nothin
     expect admin.get("/link").json_at("is_halted") == "false"
     expect counters_in(antenna.fetch_after(Int.min_value())) == [0]
 
-    expect is_halt(antenna.fetch_after(1_000_000_002))
+    expect is_conflict(antenna.fetch_after(1_000_000_002), "halted")
     expect antenna.fetch_after(Int.max_value()).status() == 400
   })
 }
@@ -66,7 +66,7 @@ test "a reset raises the batch number to the highest that was refused as halted"
     expect antenna.fetch_after(1_000_000_001).status() == 400
     expect admin.get("/link").json_at("is_halted") == "false"
     for batch in [5, 1_000_000_000, 7] {
-      expect is_halt(antenna.fetch_after(batch))
+      expect is_conflict(antenna.fetch_after(batch), "halted")
       expect antenna.fetch_after(1_000_000_001).status() == 400
     }
 
@@ -84,12 +84,12 @@ test "the other routes work while the link is halted" {
     admin = log_in("admin")
     var antenna = Antenna(admin)
     _ = queue(admin, "SENT")
-    expect antenna.counters() == [0] and is_halt(antenna.fetch_after(2))
+    expect antenna.counters() == [0] and is_conflict(antenna.fetch_after(2), "halted")
 
     expect antenna.acknowledge([0]).json_at("applied") == "[0]"
-    expect admin.post("/commands/{queue(admin, "PING")}/cancel", "").status() == 200
+    expect cancel(admin, queue(admin, "PING")).status() == 200
     expect admin.patch("/link", `{"window_size":2}`).json_at("is_halted") == "true"
-    expect is_halt(antenna.fetch())
+    expect is_conflict(antenna.fetch(), "halted")
   })
 }
 

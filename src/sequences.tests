@@ -2,7 +2,7 @@ import json
 import tasks
 import server/scenarios { checkpoint, move_clock, power_loss, start, wait }
 import ./desk {
-  Antenna, cancel, column, counters_in, desk_time, ids_in, is_conflict, log_in, logged,
+  Antenna, cancel, column, counters_in, desk_time, fill_queue, ids_in, is_conflict, log_in, logged,
   new_operator, queue, queue_sequence, reset_link, states_of, summary, try_sequence, with_server,
 }
 
@@ -50,8 +50,7 @@ test "a sequence that doesn't fit among the 1,000 queues nothing, and a retry qu
   set_time_limit(120s)
   with_server(() => {
     admin = log_in("admin")
-    for _ in 0..9 { _ = queue_sequence(admin, List.filled(100, "OLD")) }
-    _ = queue_sequence(admin, List.filled(50, "OLD"))
+    fill_queue(admin, 950)
     refusal = try_sequence(admin, List.filled(51, "NEW"))
     expect refusal.status() == 409 and column(admin.get("/commands?limit=1"), "name") == "OLD"
 

@@ -2,8 +2,8 @@
 import json
 import server/scenarios { move_clock, power_loss, start, wait }
 import ./desk {
-  Antenna, cancel, column, ids_in, is_conflict, log_in, names_in_state, new_operator, queue,
-  queue_sequence, queue_urgent, reset_link, states_of, summary, try_urgent, with_server,
+  Antenna, cancel, column, fill_queue, ids_in, is_conflict, log_in, names_in_state, new_operator,
+  queue, queue_sequence, queue_urgent, reset_link, states_of, summary, try_urgent, with_server,
 }
 
 with scenarios
@@ -51,8 +51,7 @@ test "an urgent command counts toward its operator's 1,000 waiting" {
   set_time_limit(120s)
   with_server(() => {
     admin = log_in("admin")
-    for _ in 0..9 { _ = queue_sequence(admin, List.filled(100, "OLD")) }
-    _ = queue_sequence(admin, List.filled(99, "OLD"))
+    fill_queue(admin, 999)
     expect try_urgent(admin, "U").status() == 201
 
     expect try_urgent(admin, "V").status() == 409
