@@ -9,6 +9,13 @@ const ping = Command {
   queued_at: Moment.epoch(),
 }
 
+fn rule_broken_by(before: State, take tx: Tx, make_edit: fn(edit State)) -> Text? {
+  var after = copy before
+  make_edit(edit after)
+  saved_state.run_rules(before, after, edit tx)
+  "{(try tx.broken_rule).text()}"
+}
+
 // Returns the rule that this edit breaks, starting from a State in which command "a" is queued,
 // and "sent" has gone out once, with counter 0.
 fn broken_rule(is_halted: Bool = false, make_edit: fn(edit State)) -> Text? {
@@ -17,10 +24,7 @@ fn broken_rule(is_halted: Bool = false, make_edit: fn(edit State)) -> Text? {
   _ = before.send_frames(0, Moment.epoch(), Moment.epoch())
   before.enqueue("a", ping)
   if is_halted { before.halt_if_behind(2) }
-  var after = copy before, tx = saved_state.fake_tx("stranger", Moment.epoch())
-  make_edit(edit after)
-  saved_state.run_rules(before, after, edit tx)
-  "{(try tx.broken_rule).text()}"
+  rule_broken_by(before, saved_state.fake_tx("stranger", Moment.epoch()), make_edit)
 }
 
 test "a command is never removed or altered" {
@@ -176,10 +180,7 @@ fn broken_sequence_rule(second: Int, make_edit: fn(edit State)) -> Text? {
   sequence = Sequence { id: "s", not_before: at(10), expires_at: at(20) }
   var before = State {}
   for id in ["a", "b", "c"] { before.enqueue(id, Command { ..ping, sequence }) }
-  var after = copy before, tx = saved_state.fake_tx("admin", at(second), admin_role)
-  make_edit(edit after)
-  saved_state.run_rules(before, after, edit tx)
-  "{(try tx.broken_rule).text()}"
+  rule_broken_by(before, saved_state.fake_tx("admin", at(second), admin_role), make_edit)
 }
 
 fn at(second: Int) -> Moment { Moment.from_seconds(second) }
@@ -198,11 +199,11 @@ test "a sequence never begins early by the machine's clock, even if the store's 
   not_before = Clock.now() + 1ms
   var before = State {}
   before.enqueue("a", Command { ..ping, sequence: Sequence { id: "s", not_before } })
-  var after = copy before, tx = saved_state.fake_tx("antenna", not_before)
-  _ = after.send_frames(0, not_before, not_before)
-  saved_state.run_rules(before, after, edit tx)
-  expect tx.broken_rule.map(it => "{it.text()}")
-    == "a sequence never begins early by the machine's clock"
+  broken = rule_broken_by(before, saved_state.fake_tx("antenna", not_before), state => {
+    _ = state.send_frames(0, not_before, not_before)
+  })
+
+  expect broken == "a sequence never begins early by the machine's clock"
 }
 
 test "a sequence goes out from its start, on consecutive counters" {

@@ -4,7 +4,7 @@ import pathlib
 import re
 import subprocess
 
-from desk import call, running, set_up_team
+from desk import call, fetch, running, set_up_team, summary
 
 README = pathlib.Path(__file__).parent.with_name("README.md").read_text()
 COPY = re.search(r"`(cp .*?)`", README.partition("## Making a backup")[2])[1]
@@ -20,6 +20,4 @@ subprocess.run(COPY, shell=True, check=True)
 
 for folder in ("data", "backup"):
     with running(DATA=folder):
-        batch = call(key, "POST", "/antenna/fetch", {"last_batch": 0})
-        assert batch["batch"] == 1
-        assert [(frame["name"], frame["counter"]) for frame in batch["frames"]] == [("A", 0), ("B", 1)]
+        assert summary(fetch(key, 0)) == (1, [("A", 0), ("B", 1)])

@@ -6,6 +6,7 @@ import re
 import subprocess
 import time
 import urllib.request
+from concurrent.futures import ThreadPoolExecutor
 
 ADMIN = {"email": "admin@example.edu", "password": "a long password"}
 ANN = {"email": "ann@example.edu", "password": "another long password"}
@@ -74,5 +75,30 @@ def set_up_team():
     return admin, key, new_operator(admin, ANN["email"])
 
 
+def queue_many(operator, command, count, expires_at=None):
+    """Returns the ids in the order that they were queued. With `expires_at`, each is a sequence of one."""
+    def queue(_):
+        if expires_at is None:
+            return call(operator, "POST", "/commands", command)["id"]
+        sequence = call(operator, "POST", "/sequences", {"commands": [command], "expires_at": expires_at})
+        return sequence["commands"][0]["id"]
+
+    with ThreadPoolExecutor(4) as pool:
+        return sorted(pool.map(queue, range(count)))
+
+
+def fetch(key, last_batch):
+    return call(key, "POST", "/antenna/fetch", {"last_batch": last_batch})
+
+
 def counters(batch):
     return [frame["counter"] for frame in batch["frames"]]
+
+
+def command_ids(batch):
+    return [frame["command_id"] for frame in batch["frames"]]
+
+
+def summary(batch):
+    """Returns the batch's number, and each frame's name and counter."""
+    return batch["batch"], [(frame["name"], frame["counter"]) for frame in batch["frames"]]

@@ -2,7 +2,7 @@
 """Has the built server save more of each thing that it keeps than its memory could hold."""
 from concurrent.futures import ThreadPoolExecutor
 
-from desk import ANN, call, counters, new_operator, running, set_up_team
+from desk import ANN, call, counters, fetch, new_operator, queue_many, running, set_up_team
 
 COMMAND = {"name": "UPLOAD", "arguments": ["a" * 1024] * 32}
 CANCELED, WAITING = 4000, 1000  # These come to 160 MB.
@@ -10,16 +10,9 @@ WINDOW, FETCHES = 256, 800  # Each record has its operator's address, so these c
 LONG_ADDRESS = "a" * 64 + "@" + ("b" * 60 + ".") * 3 + "edu"
 
 
-def queue(_):
-    return call(ann, "POST", "/commands", COMMAND)["id"]
-
-
-def queue_and_cancel(number):
-    return call(ann, "POST", f"/commands/{queue(number)}/cancel", {})["id"]
-
-
-def fetch():
-    return counters(call(key, "POST", "/antenna/fetch", {"last_batch": 0}))
+def queue_and_cancel(_):
+    command_id = call(ann, "POST", "/commands", COMMAND)["id"]
+    return call(ann, "POST", f"/commands/{command_id}/cancel", {})["id"]
 
 
 # Sends.
@@ -29,21 +22,21 @@ with running(STET_MEMORY="64M"):
     operator = new_operator(admin, LONG_ADDRESS)
     pings = [call(operator, "POST", "/commands", {"name": "PING"})["id"] for _ in range(WINDOW)]
     for _ in range(FETCHES):
-        assert fetch() == list(range(WINDOW))
-    call(key, "POST", "/antenna/acknowledge", {"counters": fetch()})
+        assert counters(fetch(key, 0)) == list(range(WINDOW))
+    call(key, "POST", "/antenna/acknowledge", {"counters": counters(fetch(key, 0))})
 
 # Commands.
 with running(STET_MEMORY="128M"), ThreadPoolExecutor(4) as pool:
     call(admin, "POST", "/commands", {"name": "PING"})
     canceled = list(pool.map(queue_and_cancel, range(CANCELED)))
-    waiting = list(pool.map(queue, range(WAITING)))
+    waiting = queue_many(ann, COMMAND, WAITING)
 
 # The largest withdrawal needs what README.md asks for, however short the history is.
 with running(STET_MEMORY="512M"):
     call(admin, "DELETE", "/operators/" + ANN["email"])
 
 with running(STET_MEMORY="64M"):
-    assert fetch() == [WINDOW]
+    assert counters(fetch(key, 0)) == [WINDOW]
     assert call(key, "POST", "/antenna/acknowledge", {"counters": [WINDOW]})["applied"] == [WINDOW]
     assert call(admin, "GET", f"/commands/{pings[0]}/sends")["sends"][0]["operator"] == LONG_ADDRESS
     for command_id in (canceled[0], waiting[-1]):

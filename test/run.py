@@ -1,27 +1,21 @@
 #!/usr/bin/env python3
 """Runs the built server at the largest sizes that it allows."""
 import re
-from concurrent.futures import ThreadPoolExecutor
 
-from desk import ADMIN, ANN, LARGEST, MEMORY, QUOTA, WINDOW, call, counters, read_log, running, set_up_team
+from desk import (ADMIN, ANN, LARGEST, MEMORY, QUOTA, WINDOW, call, command_ids, counters, fetch, queue_many,
+                  read_log, running, set_up_team)
 
 FIRST_COUNTER = 65400
 RESENDS = 20  # The CPU time that a fetch takes varies, so one isn't enough to show that it fits.
 
-
-def queue_largest(operator, count):
-    with ThreadPoolExecutor(4) as pool:
-        list(pool.map(lambda _: call(operator, "POST", "/commands", LARGEST)["id"], range(count)))
-
-
 with running(STET_MEMORY=MEMORY):
     admin, key, ann = set_up_team()
     call(admin, "PATCH", "/link", {"window_size": WINDOW, "first_counter": FIRST_COUNTER})
-    queue_largest(ann, QUOTA)
+    queue_many(ann, LARGEST, QUOTA)
     assert call(ann, "GET", "/commands?limit=200")["commands"][0]["arguments"] == LARGEST["arguments"]
 
     expected = [(FIRST_COUNTER + i) % 65536 for i in range(WINDOW)]
-    batch = call(key, "POST", "/antenna/fetch", {"last_batch": 0})
+    batch = fetch(key, 0)
     assert counters(batch) == expected
     assert all(frame["arguments"] == LARGEST["arguments"] for frame in batch["frames"])
     assert call(key, "POST", "/antenna/acknowledge", {"counters": expected[1:2]})["applied"] == expected[1:2]
@@ -30,21 +24,21 @@ with running(STET_MEMORY=MEMORY):
 # The window is really on the disk.
 with running(STET_MEMORY=MEMORY) as server:
     for _ in range(RESENDS):
-        batch = call(key, "POST", "/antenna/fetch", {"last_batch": 0})
+        batch = fetch(key, 0)
         assert counters(batch) == expected
 
-    queue_largest(ann, WINDOW)
+    queue_many(ann, LARGEST, WINDOW)
     call(admin, "DELETE", "/operators/" + ANN["email"])
 
     # As many acknowledgements as fit in a body, each of which is compared with the whole window.
     outcome = call(key, "POST", "/antenna/acknowledge", {"counters": [9999] * 52_000 + expected})
     assert outcome["applied"] == expected
-    assert counters(call(key, "POST", "/antenna/fetch", {"last_batch": batch["batch"]})) == []
+    assert counters(fetch(key, batch["batch"])) == []
 
     # The largest reset. It leaves the admin with as many commands waiting as they may have.
-    queue_largest(admin, WINDOW)
-    sent = [frame["command_id"] for frame in call(key, "POST", "/antenna/fetch", {"last_batch": 0})["frames"]]
-    queue_largest(admin, QUOTA)
+    queue_many(admin, LARGEST, WINDOW)
+    sent = command_ids(fetch(key, 0))
+    queue_many(admin, LARGEST, QUOTA)
     assert call(admin, "POST", "/link/reset", {"next_counter": 0})["abandoned"] == sent
 
     server.terminate()
@@ -57,5 +51,5 @@ with running(STET_MEMORY=MEMORY) as server:
 
 # The largest removal of an admin.
 with running(STET_MEMORY=MEMORY, ADMIN_EMAIL="bo@example.edu", REMOVE_ADMIN=ADMIN["email"]):
-    assert counters(call(key, "POST", "/antenna/fetch", {"last_batch": 0})) == []
+    assert counters(fetch(key, 0)) == []
     assert read_log().count("by=admin_removal") == QUOTA

@@ -3,9 +3,9 @@
 import datetime
 import re
 import time
-from concurrent.futures import ThreadPoolExecutor
 
-from desk import ANN, LARGEST, MEMORY, QUOTA, WINDOW, call, read_log, running, set_up_team
+from desk import (ANN, LARGEST, MEMORY, QUOTA, WINDOW, call, command_ids, fetch, queue_many, read_log, running,
+                  set_up_team)
 
 LATER = "2099-01-01T00:00:00Z"
 
@@ -15,16 +15,6 @@ LONGEST = {"commands": [{"name": "N" * 100, "arguments": ["\b" * 1024, "\b" * 21
 
 def ids_in(sequence):
     return [command["id"] for command in sequence["commands"]]
-
-
-def queue_singly(operator, command, count, expires_at):
-    body = {"commands": [command], "expires_at": expires_at}
-    with ThreadPoolExecutor(4) as pool:
-        return list(pool.map(lambda _: ids_in(call(operator, "POST", "/sequences", body))[0], range(count)))
-
-
-def fetch(last_batch):
-    return [frame["command_id"] for frame in call(key, "POST", "/antenna/fetch", {"last_batch": last_batch})["frames"]]
 
 
 def as_text(seconds):
@@ -47,25 +37,25 @@ with running(STET_MEMORY=MEMORY) as server:
     assert call(admin, "GET", f"/sequences/{first['id']}") == first
     call(ann, "POST", f"/commands/{ids_in(first)[50]}/cancel", {})
     second = ids_in(call(ann, "POST", "/sequences", LONGEST))
-    assert fetch(0) == second[:1]
+    assert command_ids(fetch(key, 0)) == second[:1]
     assert call(admin, "POST", "/link/reset", {"next_counter": 0})["canceled"] == second[1:]
 
     # A full window of the largest commands, each in a sequence, and then the largest withdrawal.
     call(admin, "PATCH", "/link", {"window_size": WINDOW})
-    ids = sorted(queue_singly(ann, LARGEST, QUOTA, LATER))
-    assert fetch(1) == ids[:WINDOW] and fetch(0) == ids[:WINDOW]
+    ids = queue_many(ann, LARGEST, QUOTA, LATER)
+    assert command_ids(fetch(key, 1)) == ids[:WINDOW] and command_ids(fetch(key, 0)) == ids[:WINDOW]
     assert call(ann, "GET", "/commands?state=sent&limit=200")["commands"][0]["id"] == ids[WINDOW - 1]
-    queue_singly(ann, LARGEST, WINDOW, LATER)
+    queue_many(ann, LARGEST, WINDOW, LATER)
     call(admin, "DELETE", "/operators/" + ANN["email"])
 
     # A full queue expires within two seconds. Each `end` leaves a slow machine time to fill it.
     end = time.time() + 10
-    expired = queue_singly(admin, {"name": "PING"}, QUOTA, as_text(end))
+    expired = queue_many(admin, {"name": "PING"}, QUOTA, as_text(end))
     wait_for_empty_queue(deadline=end + 2)
 
     # The largest one expires too. How long that takes depends on the disk.
     end = time.time() + 20
-    expired += queue_singly(admin, LARGEST, QUOTA, as_text(end))
+    expired += queue_many(admin, LARGEST, QUOTA, as_text(end))
     wait_for_empty_queue(deadline=end + 30)
 
     server.terminate()

@@ -15,17 +15,12 @@ import pathlib
 import shutil
 import urllib.error
 
-from desk import ADMIN, call, running, set_up_team
+from desk import ADMIN, call, fetch, running, set_up_team, summary
 
 
 def unpack(commit):
     shutil.rmtree("data", ignore_errors=True)
     shutil.unpack_archive(pathlib.Path(__file__).with_name(f"data-{commit}.tar.gz"))
-
-
-def fetch(key, last_batch):
-    batch = call(key, "POST", "/antenna/fetch", {"last_batch": last_batch})
-    return batch["batch"], [(frame["name"], frame["counter"]) for frame in batch["frames"]]
 
 
 def log_in(password):
@@ -41,9 +36,9 @@ unpack("0095f62")
 with running():
     admin, key, _ = set_up_team()
     assert call(admin, "GET", "/link")["is_halted"] is False
-    assert fetch(key, 1) == (2, [("B", 1)])
+    assert summary(fetch(key, 1)) == (2, [("B", 1)])
     call(key, "POST", "/antenna/acknowledge", {"counters": [1]})
-    assert fetch(key, 2) == (3, [("C", 2)])
+    assert summary(fetch(key, 2)) == (3, [("C", 2)])
 
 # Or they're canceled, if their admin is removed by the same start.
 unpack("0095f62")
@@ -62,7 +57,7 @@ with running():
         assert [command[field] for field in ("sequence_id", "not_before", "expires_at")] == [None] * 3
     assert call(admin, "GET", "/link")["stale"] == []
     call(key, "POST", "/antenna/acknowledge", {"counters": [1]})
-    assert fetch(key, 2) == (3, [("C", 2)])
+    assert summary(fetch(key, 2)) == (3, [("C", 2)])
 
 # The old queue's rows still say whose they are.
 unpack("8ef8904")
@@ -77,7 +72,7 @@ with running():
     shown = [(command["name"], command["is_urgent"]) for command in call(ann, "GET", "/commands")["commands"]]
     assert shown == [("C", False), ("B", False), ("A", False)]
     call(ann, "POST", "/commands", {"name": "U", "is_urgent": True})
-    assert fetch(key, 0) == (1, [("U", 0), ("A", 1), ("B", 2), ("C", 3)])
+    assert summary(fetch(key, 0)) == (1, [("U", 0), ("A", 1), ("B", 2), ("C", 3)])
 
 # The first start can change the admin's password, and the next one leaves their session alone.
 unpack("28d230a")
