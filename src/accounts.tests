@@ -1,7 +1,8 @@
 import server/scenarios { anonymous, as_user, checkpoint, consistently, wait }
 import server/two_worlds
 import ./desk {
-  approve, log_in, mailed_code, new_operator, ask_for_code, try_enrol, try_log_in, with_server,
+  Antenna, approve, ask_for_code, log_in, mailed_code, new_operator, try_enrol, try_log_in,
+  with_server,
 }
 
 with scenarios
@@ -69,11 +70,45 @@ test "a code works only for its own address, once, and for an hour" {
   })
 }
 
+test "an address is mailed five codes at once, and a sixth request gets the usual reply" {
+  with_server(() => {
+    approve(log_in("admin"), "ann")
+    since = checkpoint()
+    for _ in 0..6 { ask_for_code("ann") }
+    wait(1m)
+    expect since.outgoing_calls("MAIL ann@example.edu").size == 5
+  })
+}
+
 test "an operator logs out and in again" {
   with_server(() => {
     ann = new_operator(log_in("admin"), "ann")
     expect ann.post("/logout", "").status() == 204
     expect ann.get("/commands").status() == 401
     expect log_in("ann").get("/commands").status() == 200
+  })
+}
+
+test "an account keeps 20 sessions, and a further login ends the least recently used" {
+  with_server(() => {
+    var sessions = List.filled_by(20, _ => log_in("admin"))
+    wait(1s)
+    expect sessions[0].get("/link").status() == 200
+
+    sessions.push(log_in("admin"))
+    for i, session in sessions {
+      expect session.get("/link").status() == if i == 1 { 401 } else { 200 }
+    }
+  })
+}
+
+test "a session lasts 30 days, and the antenna's key outlasts it" {
+  with_server(() => {
+    admin = log_in("admin")
+    antenna = Antenna(admin)
+    wait(24h * 29)
+    expect admin.get("/link").status() == 200
+    wait(24h * 2)
+    expect admin.get("/link").status() == 401 and antenna.fetch_after(0).status() == 200
   })
 }

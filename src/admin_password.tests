@@ -3,7 +3,8 @@ import server/scenarios {
   TestClient, as_user, checkpoint, power_loss, run_command, send_sigterm, start,
 }
 import ./desk {
-  Antenna, log_in, logged, new_operator, queue, start_with_admin, summary, try_log_in, with_server,
+  Antenna, back_up, log_in, logged, new_operator, queue, restore, start_with_admin, summary,
+  try_log_in, with_server,
 }
 
 with scenarios
@@ -60,6 +61,23 @@ test "an operator's account isn't changed, and the log says that the password wa
     expect try_log_in("ann").status() == 200 and try_log_in("ann", password).status() == 401
     expect ann.get("/link").status() == 200 and ann.get("/operators").status() == 403
     expect since.was_logged("warn: ADMIN_PASSWORD")
+  })
+}
+
+test "a restore brings back the old password and its sessions, until a start gives the new one" {
+  with_server(() => {
+    admin = log_in("admin")
+    backup = back_up()
+    start_with_admin("admin", new_password)
+    expect admin.get("/link").status() == 401
+
+    restore(backup, ["ADMIN_PASSWORD="])
+    expect admin.get("/link").status() == 200 and try_log_in("admin").status() == 200
+    expect try_log_in("admin", new_password).status() == 401
+
+    start_with_admin("admin", new_password)
+    expect try_log_in("admin", new_password).status() == 200
+    expect admin.get("/link").status() == 401 and try_log_in("admin").status() == 401
   })
 }
 

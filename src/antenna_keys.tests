@@ -1,5 +1,5 @@
-import server/scenarios
-import ./desk { log_in, new_key, with_server }
+import server/scenarios { checkpoint }
+import ./desk { log_in, logged, new_key, with_server }
 
 with scenarios
 
@@ -12,6 +12,19 @@ test "a key is shown once, and is listed until it's revoked" {
 
     expect admin.delete("/keys/{created.text_at("id")}").status() == 204
     expect admin.get("/keys").int_at("keys.size") == 0
+  })
+}
+
+test "the log has a revoked key's id, and never the key" {
+  with_server(() => {
+    admin = log_in("admin")
+    _ = new_key(admin, "mast")
+    since = checkpoint()
+    spare = new_key(admin, "spare")
+    expect admin.delete("/keys/{spare.text_at("id")}").status() == 204
+
+    [line] = logged(since, "DELETE /keys/:id") else panic("it's logged once")
+    expect line.ends_with(" {spare.text_at("id")}") and not since.was_logged(spare.text_at("key"))
   })
 }
 

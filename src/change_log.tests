@@ -41,6 +41,15 @@ test "a queued command is logged once, with all that it takes to queue it again"
   })
 }
 
+test "a name can't start a line, or pass for another field" {
+  with_server(() => {
+    since = checkpoint()
+    id = queue(log_in("admin"), "x\ny is_urgent=true")
+    rest = `name="x\x0ay is_urgent=true" arguments=[] is_urgent=false`
+    expect logged(since, "command queued") == ["command={id} operator={by_admin} {rest}"]
+  })
+}
+
 // Returns what's logged of a command's arguments.
 fn logged_arguments(arguments: List<Text>) -> Text {
   since = checkpoint()

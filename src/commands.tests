@@ -2,7 +2,8 @@ import json
 import tasks
 import server/scenarios { anonymous, power_loss, start, wait }
 import ./desk {
-  Antenna, column, log_in, names_in_state, new_operator, queue, reset_link, with_server,
+  Antenna, column, log_in, names_in_state, new_operator, queue, queue_sequence, reset_link,
+  with_server,
 }
 
 with scenarios
@@ -38,6 +39,22 @@ test "commands are listed newest first, a page at a time" {
     expect last.int_at("commands.size") == 1 and last.text_at("commands.0.name") == "A"
     expect last.json_at("next") == "null"
     expect admin.get("/commands/unknown").status() == 404
+  })
+}
+
+test "a page has 50 commands, unless it's given a limit from 1 to 200" {
+  with_server(() => {
+    admin = log_in("admin")
+    names = List.filled_by(51, i => "C{i + 1}")
+    _ = queue_sequence(admin, names)
+
+    first = admin.get("/commands")
+    expect column(first, "name") == names[1..].reversed().join(", ")
+    last = admin.get("/commands?from={first.text_at("next")}")
+    expect column(last, "name") == "C1" and last.json_at("next") == "null"
+    for (limit, status) in [(0, 400), (201, 400), (200, 200)] {
+      expect admin.get("/commands?limit={limit}").status() == status
+    }
   })
 }
 

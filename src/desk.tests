@@ -36,11 +36,11 @@ pub fn back_up() -> Backup {
   backup
 }
 
-pub fn restore(backup: Backup) {
+pub fn restore(backup: Backup, settings: [Text] = []) {
   send_sigterm()
   for path in data_files() { scenarios.remove_file(path) }
   for (path, contents) in backup.files { scenarios.write_file(path, contents) }
-  start([])
+  start(settings)
 }
 
 fn usual_password(name: Str) -> Text { "{name}'s password" }

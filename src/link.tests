@@ -47,6 +47,22 @@ test "the window can't shrink past its frames, and the counters can't be restart
   })
 }
 
+test "a request that's refused for one of its values applies none of the others" {
+  with_server(() => {
+    admin = log_in("admin")
+    var antenna = Antenna(admin)
+    for name in ["A", "B", "C"] { _ = queue(admin, name) }
+    expect summary(antenna.fetch()) == "1: A 0, B 1, C 2"
+
+    expect antenna.acknowledge([0, 65_536]).status() == 400
+    shrunk = admin.patch("/link", `{"window_size":2,"resend_after_seconds":5}`)
+    restarted = admin.patch("/link", `{"window_size":20,"first_counter":9}`)
+    expect is_conflict(shrunk, "window_in_use") and is_conflict(restarted, "already_started")
+    expect admin.get("/link").body
+      == `{"window_size":8,"resend_after_seconds":30,"next_counter":3,"unacknowledged":[0,1,2],"stale":[],"is_halted":false}`
+  })
+}
+
 test "a reset abandons the sent commands, and the queued ones take counters from its number" {
   with_server(() => {
     admin = log_in("admin")

@@ -46,6 +46,19 @@ test "a bad sequence queues nothing, and the antenna's key queues none" {
   })
 }
 
+test "a sequence of large commands is refused once its request is over 256 KiB" {
+  with_server(() => {
+    admin = log_in("admin")
+    upload = SequenceCommand { name: "UPLOAD", arguments: List.filled(32, "a".repeat(1_024)) }
+    for (count, status) in [(7, 201), (8, 413)] {
+      body = json.object().put("commands", List.filled(count, upload)).finish()
+      expect admin.post("/sequences", body).status() == status
+    }
+
+    expect admin.get("/commands").int_at("commands.size") == 7
+  })
+}
+
 test "a sequence that doesn't fit among the 1,000 queues nothing, and a retry queues no more" {
   set_time_limit(120s)
   with_server(() => {
