@@ -250,7 +250,7 @@ counters and sends, and lists them in the window's order. It cancels and lists j
 commands of the sequence that has begun. It sets the next counter, keeps the settings, ends any
 halt, and raises the batch number to the highest that the halt recorded.
 
-**Proved of every route and job,** in src/state.stet:
+**Proved of every route and job,** in src/rules.stet:
 - The window's unacknowledged frames are just the commands whose state is `sent`, with the same
   counters. So no more commands are `sent` than the window's size.
 - The queue has just the commands whose state is `queued`.

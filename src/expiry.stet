@@ -27,6 +27,9 @@ fn expire(edit state: State, edit tx: Tx, sequence_id: Text?) {
 pub fn expire_begun(edit state: State, edit tx: Tx) { expire(edit state, edit tx, state.begun) }
 
 pub fn expire_all_of(edit state: State, edit tx: Tx, email: Str) {
+  spec was = old state
+  claim if was.is_in_step() { state.is_in_step() and state.has_only_queued_or_expired(was) }
+
   for id in state.ended_sequences_of(email, tx.now) { expire(edit state, edit tx, id) }
 }
 

@@ -74,7 +74,7 @@ fn set_up_with_newcomer(name: Str, stage: Stage) -> Customer {
   set_up_team(name, stage)
 }
 
-// These send thousands of generated requests, and fail if one breaks a rule in state.stet, causes
+// These send thousands of generated requests, and fail if one breaks a rule in rules.stet, causes
 // a panic or gets a 500.
 test "before a pass, no sequence of requests breaks a rule" (seed: request_search.Seed) {
   set_time_limit(120s)
