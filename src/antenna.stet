@@ -6,6 +6,7 @@ import server/http { Request, Response, SignedIn }
 import server/rules
 import server/saved_state
 import server/verbs { Verbs }
+import ./clocks { Clocks }
 import ./command { Arguments, Command, Send, bulk_cpu }
 import ./expiry
 import ./state { State, database }
@@ -53,7 +54,7 @@ fn fetch(caller: SignedIn<Text>, wanted: Fetch) -> Batch {
 
     expiry.expire_begun(edit state, edit tx)
     was_halted = state.is_halted()
-    next = next_batch(edit state, wanted, tx.now, Clock.now())
+    next = next_batch(edit state, wanted, Clocks { desk: tx.now, machine: Clock.now() })
     if next is not :batch(_) { tx.allow_when_full() }
     if next is :halted and not was_halted {
       tx.log_after_commit(
@@ -83,7 +84,7 @@ fn fetch(caller: SignedIn<Text>, wanted: Fetch) -> Batch {
   reply
 }
 
-fn next_batch(edit state: State, wanted: Fetch, now: Moment, clock: Moment) -> Answer {
+fn next_batch(edit state: State, wanted: Fetch, clocks: Clocks) -> Answer {
   spec was = old state
 
   // A fetch that's ahead of the desk halts the link. It gets nothing, and nor does any later one.
@@ -91,7 +92,7 @@ fn next_batch(edit state: State, wanted: Fetch, now: Moment, clock: Moment) -> A
   claim (result is :halted) == state.is_halted()
 
   // Otherwise it gets nothing only while a command is stale.
-  claim (result is :stale) == (not state.is_halted() and was.window.is_stale(now))
+  claim (result is :stale) == (not state.is_halted() and was.window.is_stale(clocks.desk))
   claim if result is not :batch(_) { State.send_frames never called }
 
   // The reply has just what was recorded as sent, in the same order.
@@ -100,9 +101,9 @@ fn next_batch(edit state: State, wanted: Fetch, now: Moment, clock: Moment) -> A
   }
 
   claim if result is :batch(reply) {
-    any State.send_frames(_, seen, at, by_clock) returned sends {
+    any State.send_frames(_, seen, at) returned sends {
       seen == wanted.last_batch
-        and (at, by_clock) == (now, clock)
+        and at == clocks
         and reply.frames.size == sends.size
         and every i, frame in reply.frames {
           Send { counter, command_id, operator, is_resend, .. } = sends[i]
@@ -123,9 +124,9 @@ fn next_batch(edit state: State, wanted: Fetch, now: Moment, clock: Moment) -> A
 
   state.halt_if_behind(wanted.last_batch)
   if state.is_halted() { return :halted }
-  if not state.window.stale_counters(now).is_empty() { return :stale }
+  if not state.window.stale_counters(clocks.desk).is_empty() { return :stale }
 
-  frames = state.send_frames(wanted.last_batch, now, clock).map(send => {
+  frames = state.send_frames(wanted.last_batch, clocks).map(send => {
     Send { counter, command_id, operator, is_resend, .. } = send
     Command { name, arguments, .. } = state.command_of(command_id)
     FrameView { counter, command_id, name, arguments, operator, is_resend }

@@ -109,8 +109,7 @@ pub fn queue_urgent(operator: TestClient, name: Str) -> Text {
   try_urgent(operator, name).text_at("id")
 }
 
-// The time by the desk's clock.
-pub fn desk_time() -> Moment { Moment.from_ms(checkpoint().at) }
+pub fn machine_time() -> Moment { Moment.from_ms(checkpoint().at) }
 
 data Named is Json { name: Text }
 data SequenceBody is Json { commands: List<Named>, not_before: Moment?, expires_at: Moment? }
@@ -122,7 +121,7 @@ pub fn try_sequence(
   due_in: Duration? = none,
   expires_in: Duration? = none,
 ) -> Reply {
-  now = desk_time()
+  now = machine_time()
   body = SequenceBody {
     commands: names.map(name => Named { name }),
     not_before: due_in.map(delay => now + delay),

@@ -37,6 +37,8 @@ fn view(state: State, now: Moment) -> LinkView {
   }
 }
 
+// Only a change can read the desk's clock, so this goes by the machine's. Just after a step back,
+// it may leave out a counter that a fetch finds stale.
 fn show(_: SignedIn<Text>) -> LinkView { view(database.state(), Clock.now()) }
 
 type ResendSeconds = Int where 1 <= it <= 86_400

@@ -1,4 +1,5 @@
 // Compares the desk's state with a slow, plain model of the spec, over generated passes.
+import ./clocks { Clocks }
 import ./command { Command, Sequence }
 import ./state { GivenUp, State }
 import ./window { Window }
@@ -196,7 +197,8 @@ test "the desk agrees with the model, across the wrap" (
         expect desk.is_halted() == model.is_halted
         if model.is_halted or not model.stale().is_empty() { continue }
 
-        sends = desk.send_frames(batch_seen, now, Moment.from_seconds(model.clock()))
+        clocks = Clocks { desk: now, machine: Moment.from_seconds(model.clock()) }
+        sends = desk.send_frames(batch_seen, clocks)
         expect sends.map(send => (Int(send.counter), send.command_id, send.is_resend))
           == model.fetch(was_reply_lost)
         expect sends.all(send => send.operator == send.command_id)

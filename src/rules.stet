@@ -196,9 +196,9 @@ fn check_sequences(before: State, after: State, edit tx: Tx) {
   tx.guard_rule("a sequence never begins before its not_before", is_due)
   proved require if starts_in_step(before, tx) { is_due }
 
-  // `tx.now` stands still through a step back of up to a minute, so it can be ahead of the clock.
-  is_due_by_clock = after.begins_nothing_early(before, Clock.now())
-  tx.guard_rule("a sequence never begins early by the machine's clock", is_due_by_clock)
+  // `tx.now` is the desk's clock, which can be ahead of the machine's (see clocks.stet).
+  is_due_by_machine = after.begins_nothing_early(before, Clock.now())
+  tx.guard_rule("a sequence never begins early by the machine's clock", is_due_by_machine)
 
   is_unbroken = after.queue.all_changes(before.queue, (id, was, _) => {
     sequence = was?.sequence else return true

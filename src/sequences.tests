@@ -2,8 +2,9 @@ import json
 import tasks
 import server/scenarios { checkpoint, move_clock, power_loss, start, wait }
 import ./desk {
-  Antenna, cancel, column, counters_in, desk_time, fill_queue, ids_in, is_conflict, log_in, logged,
-  new_operator, queue, queue_sequence, reset_link, states_of, summary, try_sequence, with_server,
+  Antenna, cancel, column, counters_in, fill_queue, ids_in, is_conflict, log_in, logged,
+  machine_time, new_operator, queue, queue_sequence, reset_link, states_of, summary, try_sequence,
+  with_server,
 }
 
 with scenarios
@@ -255,20 +256,20 @@ test "a sequence waits for its not_before just after the clock is set back" {
     _ = antenna.acknowledge([0])
 
     move_clock(-50s)
-    not_before = desk_time() + 40s
+    not_before = machine_time() + 40s
     _ = queue_sequence(admin, ["BURN"], due_in: 40s)
     _ = queue(admin, "B")
     expect summary(antenna.fetch()) == "2: B 1"
     _ = antenna.acknowledge([1])
 
-    wait(not_before - 1s - desk_time())
+    wait(not_before - 1s - machine_time())
     expect antenna.counters() == []
     wait(2s)
     expect summary(antenna.fetch()) == "3: BURN 2"
   })
 }
 
-// The store waits out a step back of up to a minute, and follows a longer one.
+// The desk's clock waits out a step back of up to a minute, and follows a longer one.
 table Step | by: Duration {
   slight   | -200ms
   small    | -3s
@@ -298,9 +299,9 @@ test "however the clock is stepped, a sequence begins in the first fetch at whic
       waiting.push((ids_in(sequence)[0], not_before))
       if pause is some(it) { wait(it.length) }
 
-      began = desk_time()
+      began = machine_time()
       batch = antenna.fetch()
-      ended = desk_time()
+      ended = machine_time()
       for (id, due) in waiting {
         expect if batch.contains(id) { due <= ended } else { due > began }
       }

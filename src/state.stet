@@ -4,6 +4,7 @@ part queue, rules, uplink
 import server/saved_state { Tx }
 import server/store
 import ./change_log
+import ./clocks { Clocks }
 import ./command { Command, Send, Sequence, Status, state_name }
 import ./window { Frame, Serial, Unsent, Window, WindowSize }
 

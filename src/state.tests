@@ -9,6 +9,8 @@ const ping = Command {
   queued_at: Moment.epoch(),
 }
 
+fn both_at(time: Moment) -> Clocks { Clocks { desk: time, machine: time } }
+
 fn rule_broken_by(before: State, take tx: Tx, make_edit: fn(edit State)) -> Text? {
   var after = copy before
   make_edit(edit after)
@@ -21,7 +23,7 @@ fn rule_broken_by(before: State, take tx: Tx, make_edit: fn(edit State)) -> Text
 fn broken_rule(is_halted: Bool = false, make_edit: fn(edit State)) -> Text? {
   var before = State {}
   before.enqueue("sent", ping)
-  _ = before.send_frames(0, Moment.epoch(), Moment.epoch())
+  _ = before.send_frames(0, both_at(Moment.epoch()))
   before.enqueue("a", ping)
   if is_halted { before.halt_if_behind(2) }
   rule_broken_by(before, saved_state.fake_tx("stranger", Moment.epoch()), make_edit)
@@ -139,7 +141,7 @@ test "only a reset skips a counter" {
   sends_next = each(false, true)
   broken = broken_rule(state => {
     state.window = Window(2)
-    if sends_next { _ = state.send_frames(1, Moment.epoch(), Moment.epoch()) }
+    if sends_next { _ = state.send_frames(1, both_at(Moment.epoch())) }
   })
 
   expect broken == "only a reset skips a counter"
@@ -155,7 +157,7 @@ test "nothing is sent while the link is halted" {
   was_halted = each(false, true)
   broken = broken_rule(is_halted: was_halted, state => {
     state.forgotten_batch = none
-    _ = state.send_frames(1, Moment.epoch(), Moment.epoch())
+    _ = state.send_frames(1, both_at(Moment.epoch()))
     state.halt_if_behind(3)
   })
 
@@ -166,7 +168,7 @@ test "the queue is filled from data that was saved without one" {
   var state = State {}
   for id in ["a", "b", "c", "d"] { state.enqueue(id, Command { ..ping, operator: id }) }
   state.window = Window(size: 1)
-  _ = state.send_frames(0, Moment.epoch(), Moment.epoch())
+  _ = state.send_frames(0, both_at(Moment.epoch()))
   _ = state.cancel("c")
 
   state.queue = store.Table()
@@ -187,7 +189,7 @@ fn at(second: Int) -> Moment { Moment.from_seconds(second) }
 
 test "a sequence is sent only from its not_before until its expires_at" {
   broken = [9, 10, 19, 20].map(second => {
-    broken_sequence_rule(second, state => _ = state.send_frames(0, at(15), at(15)))
+    broken_sequence_rule(second, state => _ = state.send_frames(0, both_at(at(15))))
   })
 
   expect broken[0] == "a sequence never begins before its not_before"
@@ -195,12 +197,12 @@ test "a sequence is sent only from its not_before until its expires_at" {
   expect broken[3] == "nothing is sent at or after its expires_at"
 }
 
-test "a sequence never begins early by the machine's clock, even if the store's time is ahead" {
+test "a sequence never begins early by the machine's clock, even if the desk's is ahead" {
   not_before = Clock.now() + 1ms
   var before = State {}
   before.enqueue("a", Command { ..ping, sequence: Sequence { id: "s", not_before } })
   broken = rule_broken_by(before, saved_state.fake_tx("antenna", not_before), state => {
-    _ = state.send_frames(0, not_before, not_before)
+    _ = state.send_frames(0, both_at(not_before))
   })
 
   expect broken == "a sequence never begins early by the machine's clock"
@@ -211,12 +213,12 @@ test "a sequence goes out from its start, on consecutive counters" {
   skipped = each("a", "b")
   after_skip = broken_sequence_rule(15, state => {
     state.set_status(skipped, :canceled)
-    _ = state.send_frames(0, at(15), at(15))
+    _ = state.send_frames(0, both_at(at(15)))
   })
 
   after_gap = broken_sequence_rule(15, state => {
     state.set_status("a", :sent(65_534))
-    _ = state.send_frames(0, at(15), at(15))
+    _ = state.send_frames(0, both_at(at(15)))
   })
 
   expect after_skip == rule and after_gap == rule

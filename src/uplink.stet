@@ -1,13 +1,14 @@
 // What a fetch, an acknowledgement and a reset do to the stored data.
 part of state
 
-// Whether the command is queued, and its times let it go out. `now` is the store's time, and
-// `clock` is the machine's, which is earlier while the store waits out a step back.
-spec fn State.is_ready(self, id: Text, now: Moment, clock: Moment) -> Bool {
+// Whether the command is queued, and its times let it go out.
+spec fn State.is_ready(self, id: Text, clocks: Clocks) -> Bool {
   @queue.row(id) is some(waiting)
     and (@has_begun(id)
-      or if waiting.sequence?.not_before is some(start) { start <= now and start <= clock })
-    and not (waiting.sequence?.expires_at is some(end) and end <= now)
+      or if waiting.sequence?.not_before is some(start) {
+        start <= clocks.desk and start <= clocks.machine
+      })
+    and not (waiting.sequence?.expires_at is some(end) and end <= clocks.desk)
 }
 
 // Whether the command is queued in the sequence that has begun.
@@ -39,40 +40,40 @@ fn State.urgent_ids(self) -> List<Text> {
 }
 
 // Returns the ids of the commands that go ahead of older ones, in the order that they're to go out.
-fn State.front_of_line(self, now: Moment) -> List<Text> {
+fn State.front_of_line(self, clocks: Clocks) -> List<Text> {
   claim every id: Text {
-    result.has(id) == (@is_ready(id, now, now) and (@has_begun(id) or @is_urgent(id)))
+    result.has(id) == (@is_ready(id, clocks) and (@has_begun(id) or @is_urgent(id)))
   }
 
   claim every j in 0..result.size {
     every i in 0..j { @is_ahead(result[i], result[j]) }
   }
 
-  rest = @queued_in(@begun).filter(id => not @waiting(id).has_ended(now))
+  rest = @queued_in(@begun).filter(id => not @waiting(id).has_ended(clocks.desk))
   urgent = @urgent_ids()
   prove every id in rest { @has_begun(id) and not @is_urgent(id) }
   prove every id in urgent {
-    @is_urgent(id) and not @has_begun(id) and @is_ready(id, now, now)
+    @is_urgent(id) and not @has_begun(id) and @is_ready(id, clocks)
   }
 
   rest + urgent
 }
 
 // Returns the ids of up to `count` queued commands, in the order that they're to go out.
-fn State.next_in_line(self, count: Int, now: Moment, clock: Moment) -> List<Text> {
+fn State.next_in_line(self, count: Int, clocks: Clocks) -> List<Text> {
   claim result.size <= max(count, 0)
-  claim every id in result { @is_ready(id, now, clock) }
+  claim every id in result { @is_ready(id, clocks) }
   claim every j in 0..result.size {
     every i in 0..j { @is_ahead(result[i], result[j]) }
   }
 
   claim every id: Text {
-    if @is_ready(id, now, clock) and not result.has(id) {
+    if @is_ready(id, clocks) and not result.has(id) {
       result.size >= count and every taken in result { @is_ahead(taken, id) }
     }
   }
 
-  var ids = @front_of_line(now)
+  var ids = @front_of_line(clocks)
   ids.truncate(max(count, 0))
   for row in @queue.all() {
     invariant every id: Text {
@@ -82,7 +83,7 @@ fn State.next_in_line(self, count: Int, now: Moment, clock: Moment) -> List<Text
     }
 
     invariant every id: Text {
-      if @is_ready(id, now, clock) and not ids.has(id) {
+      if @is_ready(id, clocks) and not ids.has(id) {
         if @has_begun(id) or @is_urgent(id) {
           ids.size >= count and every taken in ids { @is_ahead(taken, id) }
         } else {
@@ -96,8 +97,8 @@ fn State.next_in_line(self, count: Int, now: Moment, clock: Moment) -> List<Text
     if waiting.is_urgent_single() { continue }
     if waiting.sequence is some(sequence)
         and (sequence.id == @begun
-          or sequence.is_early(min(now, clock))
-          or sequence.has_ended(now)) {
+          or sequence.is_early(min(clocks.desk, clocks.machine))
+          or sequence.has_ended(clocks.desk)) {
       continue
     }
 
@@ -121,18 +122,18 @@ pub fn State.halt_if_behind(edit self, batch_seen: Int) {
 }
 
 // Records the next batch as sent, and returns it. `batch_seen` is the last that reached the
-// antenna. Everything goes by `now`, but a sequence also waits for the machine's `clock` to begin.
-pub fn State.send_frames(edit self, batch_seen: Int, now: Moment, clock: Moment) -> List<Send> {
+// antenna.
+pub fn State.send_frames(edit self, batch_seen: Int, clocks: Clocks) -> List<Send> {
   // A desk that has forgotten a batch can't tell what the spacecraft already has.
   proved require batch_seen <= @last_batch and not @is_halted()
 
   // A stale frame can't be resent, and nothing may overtake it.
-  proved require not @window.is_stale(now)
+  proved require not @window.is_stale(clocks.desk)
 
   spec was = old self
   spec kept = was.window.pending.size
   spec is_late = any frame in was.window.pending {
-    not (0s <= now - frame.sent_at < was.window.resend_after)
+    not (0s <= clocks.desk - frame.sent_at < was.window.resend_after)
   }
 
   spec first = if batch_seen != was.last_batch or is_late { 0 } else { kept }
@@ -150,7 +151,7 @@ pub fn State.send_frames(edit self, batch_seen: Int, now: Moment, clock: Moment)
     send.counter == frame.serial % 65_536
       and send.command_id == frame.command_id
       and send.is_resend == (first + i < kept)
-      and send.sent_at == now
+      and send.sent_at == clocks.desk
   }
 
   // Each has a new record, with who queued its command.
@@ -175,7 +176,7 @@ pub fn State.send_frames(edit self, batch_seen: Int, now: Moment, clock: Moment)
   claim @window.size == was.window.size and @window.resend_after == was.window.resend_after
   claim @window.pending.size == kept + @window.next_serial - was.window.next_serial >= kept
   claim every i, frame in was.window.pending {
-    @window.pending[i] == if first == 0 { Frame { ..frame, sent_at: now } } else { frame }
+    @window.pending[i] == if first == 0 { Frame { ..frame, sent_at: clocks.desk } } else { frame }
   }
 
   // The new frames take the next counters. Their commands were ready, and are now sent.
@@ -183,8 +184,8 @@ pub fn State.send_frames(edit self, batch_seen: Int, now: Moment, clock: Moment)
   claim every i in kept..@window.pending.size {
     frame = @window.pending[i]
     frame.serial == was.window.next_serial + i - kept
-      and frame.sent_at == now
-      and was.is_ready(frame.command_id, now, clock)
+      and frame.sent_at == clocks.desk
+      and was.is_ready(frame.command_id, clocks)
       and frame.expires_at == was.queue.row(frame.command_id)?.sequence?.expires_at
       and @status_of(frame.command_id) == :sent(frame.counter())
   }
@@ -202,7 +203,7 @@ pub fn State.send_frames(edit self, batch_seen: Int, now: Moment, clock: Moment)
   }
 
   claim every id: Text {
-    if was.is_ready(id, now, clock) and @status_of(id) == :queued {
+    if was.is_ready(id, clocks) and @status_of(id) == :queued {
       @window.pending.first()?.serial == @window.next_serial - @window.size
         and every i in kept..@window.pending.size {
           was.is_ahead(@window.pending[i].command_id, id)
@@ -233,7 +234,7 @@ pub fn State.send_frames(edit self, batch_seen: Int, now: Moment, clock: Moment)
   // Nothing goes out at or after its `expires_at`.
   claim if was.is_in_step() {
     every send in result {
-      if @commands.row(send.command_id)?.sequence?.expires_at is some(end) { now < end }
+      if @commands.row(send.command_id)?.sequence?.expires_at is some(end) { clocks.desk < end }
     }
   }
 
@@ -263,7 +264,7 @@ pub fn State.send_frames(edit self, batch_seen: Int, now: Moment, clock: Moment)
   }
 
   first_new = @window.next_serial
-  waiting = @next_in_line(@window.room(), now, clock).map(id => {
+  waiting = @next_in_line(@window.room(), clocks).map(id => {
     Unsent { command_id: id, expires_at: @waiting(id).sequence?.expires_at }
   })
 
@@ -279,7 +280,7 @@ pub fn State.send_frames(edit self, batch_seen: Int, now: Moment, clock: Moment)
   }
 
   if waiting.last() is some(newest) { @begun = @waiting(newest.command_id).sequence?.id }
-  frames = @window.offer(waiting, now, missed_last_offer: batch_seen != @last_batch)
+  frames = @window.offer(waiting, clocks.desk, missed_last_offer: batch_seen != @last_batch)
   if not frames.is_empty() { @last_batch += 1 }
 
   prove @window.pending.size == kept + waiting.size
@@ -309,7 +310,7 @@ pub fn State.send_frames(edit self, batch_seen: Int, now: Moment, clock: Moment)
     every i in 0..j { 0 < frames[j].serial - frames[i].serial < @window.size }
   }
 
-  batch = @record(frames, first_new, now)
+  batch = @record(frames, first_new, clocks.desk)
   prove every id: Text {
     if was.queue.row(id) is none { @commands.row(id) == was.commands.row(id) }
   }
