@@ -121,17 +121,21 @@ pub fn State.cancel(edit self, id: Str) -> Bool {
   true
 }
 
+// Whether the address's queued commands have been canceled since `was`, and every other command's
+// state is as it was.
+pub spec fn State.has_canceled_all_of(self, email: Str, was: State) -> Bool {
+  every id: Text {
+    @status_of(id)
+      == if was.waiting_for(id)?.operator == email { :canceled } else { was.status_of(id) }
+  }
+}
+
 // Cancels an address's commands that haven't been sent. Those that have are still resent, since the
 // spacecraft expects their counters.
 pub fn State.cancel_all_of(edit self, email: Str) {
   spec was = old self
   claim identical(self, State { ..was, commands: @commands, queue: @queue })
-  claim if was.has_true_queue() {
-    @has_true_queue() and every id: Text {
-      @status_of(id)
-        == if was.waiting_for(id)?.operator == email { :canceled } else { was.status_of(id) }
-    }
-  }
+  claim if was.has_true_queue() { @has_true_queue() and @has_canceled_all_of(email, was) }
 
   ids = @queue.all_with_key(it => it.operator, email).keys()
   prove every id: Text { ids.has(id) == (was.queue.row(id)?.operator == email) }
@@ -142,12 +146,7 @@ pub fn State.cancel_all_of(edit self, email: Str) {
 pub fn State.withdraw(edit self, email: Str) {
   spec was = old self
   claim @approved.row(email) is none and @approved.differs_only_at(was.approved, email)
-  claim if was.has_true_queue() {
-    @has_true_queue() and every id: Text {
-      @status_of(id)
-        == if was.waiting_for(id)?.operator == email { :canceled } else { was.status_of(id) }
-    }
-  }
+  claim if was.has_true_queue() { @has_true_queue() and @has_canceled_all_of(email, was) }
 
   @approved.remove(email)
   @cancel_all_of(email)
