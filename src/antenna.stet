@@ -10,6 +10,7 @@ import ./clocks { Clocks }
 import ./command { Arguments, Command, Send, bulk_cpu }
 import ./expiry
 import ./state { State, database }
+import ./window { Serial }
 
 // These take only a key from antenna_keys.stet, and no other route takes one.
 pub fn add_routes(edit router: http.Router<Text>) {
@@ -53,15 +54,8 @@ fn fetch(caller: SignedIn<Text>, wanted: Fetch) -> Batch {
     }
 
     expiry.expire_begun(edit state, edit tx)
-    was_halted = state.is_halted()
     next = next_batch(edit state, wanted, Clocks { desk: tx.now, machine: Clock.now() })
     if next is not :batch(_) { tx.allow_when_full() }
-    if next is :halted and not was_halted {
-      tx.log_after_commit(
-        "link halted last_batch={wanted.last_batch} desk_batch={state.last_batch}"
-      )
-    }
-
     next
   })
 
@@ -119,6 +113,19 @@ fn next_batch(edit state: State, wanted: Fetch, clocks: Clocks) -> Answer {
       state.commands.row(frame.command_id) is some(command)
         and (frame.name, frame.arguments, frame.operator)
           == (command.name, command.arguments, command.operator)
+    }
+  }
+
+  // Each new record is of a command that's now sent, and isn't past its `expires_at`.
+  claim if was.is_in_step() {
+    every key: (Int, Serial) {
+      state.sends.row(key) == was.sends.row(key)
+        or (was.sends.row(key) is none
+          and state.sends.row(key) is some(send)
+          and state.commands.row(send.command_id) is some(command)
+          and command.status == :sent(send.counter)
+          and command.operator == send.operator
+          and if command.sequence?.expires_at is some(end) { clocks.desk < end })
     }
   }
 

@@ -1,15 +1,22 @@
-// The lines of the log that it takes to put things right after a restore (see README.md).
+// The lines of the log that say what a change did to the link, the approvals and the queue. They're
+// worked out from the tables, so no route or job can leave one out. `log_expired` is the exception.
 //
-// They're worked out from what a change did to the tables, so no route or job can leave one out.
+// A restore also uses lines that are written elsewhere: antenna.stet logs the sends, admins.stet an
+// admin's removal or new password, and the library each `DELETE /keys/:id`. README.md has them all.
 import server/saved_state { Tx }
 import ./command { Arguments, Command }
-import ./state { State }
+import ./state { State, caller_email }
+import ./window { counter_of }
 
 // How much of a command's arguments is logged, in bytes. The log cuts any one text at 1,000 too.
 const max_argument_bytes = 1_000
 
-// Logs who was withdrawn, and what was queued or canceled, once this change has been saved.
+// The lines are written once this change has been saved.
 pub fn log_changes(before: State, after: State, edit tx: Tx) {
+  log_link(before, after, edit tx)
+
+  // `all_changes` is the store's way to visit just the rows that a change edited. It's meant for
+  // rules, so it's only sure to visit each of them once if its function always returns true.
   _ = after.approved.all_changes(before.approved, (email, _, now) => {
     if now is none {
       tx.log_after_commit("operator withdrawn operator={email} admin={author(tx)}")
@@ -33,8 +40,27 @@ pub fn log_changes(before: State, after: State, edit tx: Tx) {
   for (_, line) in take lines { tx.log_after_commit(line) }
 }
 
+fn log_link(before: State, after: State, edit tx: Tx) {
+  if not before.is_halted() and after.forgotten_batch is some(batch) {
+    tx.log_after_commit("link halted last_batch={batch} desk_batch={after.last_batch}")
+  }
+
+  if after.resets == before.resets { return }
+  (from, to) = (counter_of(before.window.next_serial), counter_of(after.window.next_serial))
+  tx.log_after_commit("link reset admin={author(tx)} old_next_counter={from} next_counter={to}")
+  for frame in before.window.pending {
+    tx.log_after_commit("command abandoned command={frame.command_id}")
+  }
+}
+
+// expiry.stet calls this as it goes, since expiring comes first in a change. From `log_changes`,
+// the line would come too late: after the library's for the removal of its operator's account.
+pub fn log_expired(id: Str, operator: Str, edit tx: Tx) {
+  tx.log_after_commit("command expired command={id} operator={operator}")
+}
+
 // An admin's removal is the only change that cancels commands and has no caller.
-fn author(tx: Tx) -> Text { tx.members.get(tx.user_id)?.name else "admin_removal" }
+fn author(tx: Tx) -> Text { caller_email(tx) else "admin_removal" }
 
 fn queued_line(id: Str, command: Command) -> LogLine {
   Command { name, arguments, operator, sequence, is_urgent, .. } = command

@@ -6,7 +6,7 @@ import server/saved_state { Tx }
 import server/verbs { Verbs }
 import ./command { Arguments, Command, Name, Send, Sequence, StateName, bulk_cpu, state_name }
 import ./expiry
-import ./state { State, admin_role, database }
+import ./state { State, admin_role, caller_email, database }
 
 pub fn add_routes(edit router: http.Router<Text>) {
   router.write("POST /commands", create)
@@ -51,10 +51,6 @@ pub fn view(id: Str, command: Command) -> CommandView {
   }
 }
 
-pub fn caller_email(tx: Tx) -> Text {
-  tx.members.get(tx.user_id)?.name else panic("the store has checked the caller's session")
-}
-
 pub data NewCommand is Json { name: Name, arguments: Arguments = [], is_urgent: Bool = false }
 
 // Queues a command in the caller's name.
@@ -67,7 +63,7 @@ pub fn add(edit state: State, edit tx: Tx, new: NewCommand, sequence: Sequence?)
   command = Command {
     name: new.name,
     arguments: new.arguments,
-    operator: caller_email(tx),
+    operator: caller_email(tx) else panic("the store has checked the caller's session"),
     queued_at: tx.now,
     sequence,
     is_urgent: new.is_urgent,

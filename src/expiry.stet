@@ -4,6 +4,7 @@
 // commands that concern it. It leaves the rest, which may be more than one change can write.
 import server/jobs
 import server/saved_state { Tx }
+import ./change_log
 import ./state { State, database }
 
 // Runs until the server stops.
@@ -20,7 +21,7 @@ pub fn run() {
 
 fn expire(edit state: State, edit tx: Tx, sequence_id: Text?) {
   for (id, operator) in state.expire(sequence_id, tx.now) {
-    tx.log_after_commit("command expired command={id} operator={operator}")
+    change_log.log_expired(id, operator, edit tx)
   }
 }
 

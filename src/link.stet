@@ -5,7 +5,6 @@ import json { Json }
 import server/http { Request, Response, SignedIn, Staff }
 import server/verbs { Verbs }
 import ./command { bulk_cpu }
-import ./commands { caller_email }
 import ./expiry
 import ./state { GivenUp, State, database }
 import ./window { Window, WindowSize }
@@ -75,14 +74,8 @@ data ResetView is Json { link: format.Flat<LinkView>, abandoned: List<Text>, can
 
 fn reset(caller: Staff<Text>, request: Request, wanted: Reset) -> Response {
   database.write(request, caller, (state, tx) => {
-    (admin, old_counter) = (caller_email(tx), window.counter_of(state.window.next_serial))
     expiry.expire_begun(edit state, edit tx)
     GivenUp { abandoned, canceled } = state.reset(wanted.next_counter)
-    tx.log_after_commit(
-      "link reset admin={admin} old_next_counter={old_counter} next_counter={wanted.next_counter}"
-    )
-
-    for id in abandoned { tx.log_after_commit("command abandoned command={id}") }
     http.json_of(200, ResetView { link: format.Flat(view(state, tx.now)), abandoned, canceled })
   })
 }

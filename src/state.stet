@@ -10,6 +10,9 @@ import ./window { Frame, Serial, Unsent, Window, WindowSize }
 
 pub const admin_role = 1
 
+// The address of the operator or admin who is making this change, if one is.
+pub fn caller_email(tx: Tx) -> Text? { tx.members.get(tx.user_id)?.name }
+
 pub data CommandIndexes { state: store.Index<Text>, sequence: store.Index<Text> }
 
 pub CommandIndexes is store.Indexes<Text, Command> {
@@ -91,8 +94,8 @@ pub type State {
   // a backup. The link is halted while there is one.
   pub readonly forgotten_batch: Size? = none,
 
-  // How many times the link has been reset. It's how the rules tell that a change is a reset.
-  resets: Size = 0,
+  // How many times the link has been reset. The rules and the log tell a reset by this.
+  pub readonly resets: Size = 0,
 }
 
 pub State is store.Tables
