@@ -1,5 +1,5 @@
 // The stored data. queue.stet and uplink.stet change it, and every change has to pass rules.stet.
-part queue, rules, uplink
+part queue, rules, send_specs, uplink
 
 import server/saved_state { Tx }
 import server/store

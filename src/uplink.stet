@@ -132,205 +132,53 @@ pub fn State.send_frames(edit self, batch_seen: Int, clocks: Clocks) -> List<Sen
 
   spec was = old self
   spec kept = was.window.pending.size
-  spec is_late = any frame in was.window.pending {
-    not (0s <= clocks.desk - frame.sent_at < was.window.resend_after)
-  }
-
-  spec first = if batch_seen != was.last_batch or is_late { 0 } else { kept }
-
-  claim @last_batch == if result.is_empty() { was.last_batch } else { was.last_batch + 1 }
+  spec goes_back = batch_seen != was.last_batch or was.window.is_late(clocks.desk)
+  spec first = if goes_back { 0 } else { kept }
 
   // If this reply is lost, the same request can't be mistaken for one that has seen it.
+  claim @last_batch == if result.is_empty() { was.last_batch } else { was.last_batch + 1 }
   claim result.is_empty() or @last_batch != batch_seen
 
   // The batch is the window's frames in order: all of them after a lost reply or a timeout, and
-  // otherwise just the new ones.
-  claim result.size == @window.pending.size - first
-  claim every i, send in result {
-    frame = @window.pending[first + i]
-    send.counter == frame.serial % 65_536
-      and send.command_id == frame.command_id
-      and send.is_resend == (first + i < kept)
-      and send.sent_at == clocks.desk
-  }
-
-  // Each has a new record, with who queued its command.
-  claim every i, send in result {
-    key = (@last_batch, @window.pending[first + i].serial)
-    was.sends.row(key) is none
-      and @sends.row(key) == some(send)
-      and was.commands.row(send.command_id)?.operator == send.operator
-  }
-
+  // otherwise just the new ones. Each has a new record, with who queued its command.
+  claim @has_recorded(@window.pending[first..], result, was.window.next_serial, was, clocks.desk)
   claim every send in result { @commands.row(send.command_id)?.operator == send.operator }
 
-  // Nothing else is recorded, and no record changes.
-  claim every key: (Int, Serial) {
-    @sends.row(key) == was.sends.row(key)
-      or (was.sends.row(key) is none
-        and key.0 == @last_batch
-        and any frame in @window.pending[first..] { frame.serial == key.1 })
-  }
-
-  // The unacknowledged frames keep their counters and commands.
-  claim @window.size == was.window.size and @window.resend_after == was.window.resend_after
-  claim @window.pending.size == kept + @window.next_serial - was.window.next_serial >= kept
-  claim every i, frame in was.window.pending {
-    @window.pending[i] == if first == 0 { Frame { ..frame, sent_at: clocks.desk } } else { frame }
-  }
-
-  // The new frames take the next counters. Their commands were ready, and are now sent.
-  claim skips_no_serial(was.window, @window)
-  claim every i in kept..@window.pending.size {
-    frame = @window.pending[i]
-    frame.serial == was.window.next_serial + i - kept
-      and frame.sent_at == clocks.desk
-      and was.is_ready(frame.command_id, clocks)
-      and frame.expires_at == was.queue.row(frame.command_id)?.sequence?.expires_at
-      and @status_of(frame.command_id) == :sent(frame.counter())
-  }
-
-  claim every id: Text {
-    (@commands.row(id) == was.commands.row(id) and @queue.row(id) == was.queue.row(id))
-      or any i in kept..@window.pending.size { @window.pending[i].command_id == id }
-  }
-
-  // They go in order, and a command that's ready is only left waiting behind a full window.
-  claim every j in kept..@window.pending.size {
-    every i in kept..j {
-      was.is_ahead(@window.pending[i].command_id, @window.pending[j].command_id)
-    }
-  }
-
-  claim every id: Text {
-    if was.is_ready(id, clocks) and @status_of(id) == :queued {
-      @window.pending.first()?.serial == @window.next_serial - @window.size
-        and every i in kept..@window.pending.size {
-          was.is_ahead(@window.pending[i].command_id, id)
-        }
-    }
-  }
-
-  // Nothing overtakes an urgent command but an older urgent one, or the sequence that has begun.
-  claim if was.is_in_step() {
-    every id: Text {
-      if was.waiting_for(id) is some(urgent) and urgent.is_urgent and urgent.sequence is none {
-        every j in kept..@window.pending.size {
-          sent = @window.pending[j].command_id
-          (was.commands.row(sent)?.is_urgent == true and sent < id)
-            or was.waits_in(was.begun, sent)
-            or any i in kept..=j { @window.pending[i].command_id == id }
-        }
-      }
-    }
-  }
-
+  // The window keeps its frames, and is filled from the front of the line.
+  claim @has_kept_frames(was, goes_back, clocks.desk)
+  claim @has_added_frames(was, clocks) and skips_no_serial(was.window, @window)
+  claim @has_taken_in_turn(was, clocks)
+  claim if was.is_in_step() { @is_in_step() }
   claim if was.is_in_step() {
     if @window.pending.size == kept { @begun == was.begun } else { @has_just_begun() }
   }
 
-  claim if was.is_in_step() { @is_in_step() }
-
-  // Nothing goes out at or after its `expires_at`.
-  claim if was.is_in_step() {
-    every send in result {
-      if @commands.row(send.command_id)?.sequence?.expires_at is some(end) { clocks.desk < end }
-    }
-  }
-
-  // The spacecraft is never sent a command that was canceled, acknowledged or abandoned, or one
-  // under a second counter.
-  claim if was.is_in_step() {
-    every send in result {
-      was.status_of(send.command_id) is some(status)
-        and if send.is_resend { status == :sent(send.counter) } else { status is :queued }
-    }
-  }
-
-  // A batch never has a lower counter after a higher one, allowing for the wrap.
-  claim every j in 0..result.size {
-    every i in 0..j {
-      0 < (Int(result[j].counter) - result[i].counter).floor_mod(65_536) < @window.size
-    }
-  }
-
-  // After a lost reply or a timeout, no unacknowledged command is left out, to be overtaken.
-  claim if was.is_in_step() and (batch_seen != was.last_batch or is_late) {
-    every id: Text {
-      if was.status_of(id) is some(:sent(_)) {
-        any send in result { send.command_id == id }
-      }
-    }
-  }
+  // These rule out the harm that a fetch could do.
+  claim is_in_counter_order(result, @window.size)
+  claim @has_overtaken_no_urgent(was)
+  claim if was.is_in_step() { @is_in_time_for(result, clocks.desk) }
+  claim if was.is_in_step() { was.may_send(result) }
+  claim if was.is_in_step() and goes_back { was.has_every_sent_in(result) }
 
   first_new = @window.next_serial
   waiting = @next_in_line(@window.room(), clocks).map(id => {
     Unsent { command_id: id, expires_at: @waiting(id).sequence?.expires_at }
   })
 
-  prove every id: Text {
-    if was.is_urgent(id) {
-      every j in 0..waiting.size {
-        sent = waiting[j].command_id
-        (was.is_urgent(sent) and sent < id)
-          or was.has_begun(sent)
-          or any i in 0..=j { waiting[i].command_id == id }
-      }
-    }
-  }
-
   if waiting.last() is some(newest) { @begun = @waiting(newest.command_id).sequence?.id }
   frames = @window.offer(waiting, clocks.desk, missed_last_offer: batch_seen != @last_batch)
   if not frames.is_empty() { @last_batch += 1 }
 
-  prove @window.pending.size == kept + waiting.size
-  prove every i in 0..frames.size {
-    frames[i] == @window.pending[first + i] and (frames[i].serial < first_new) == (first + i < kept)
-  }
-
-  prove every i in first..@window.pending.size { @window.pending[i] == frames[i - first] }
-  prove every j in 0..waiting.size {
-    every i in 0..j { waiting[i].command_id != waiting[j].command_id }
-  }
-
+  // These are only steps toward the claims: each new frame has a queued command of its own.
   prove every frame in frames {
     frame.serial < first_new or was.queue.row(frame.command_id) is not none
   }
 
-  prove if was.is_in_step() {
-    every i in 0..kept {
-      frame = @window.pending[i]
-      was.status_of(frame.command_id) == :sent(frame.counter())
-        and frame.expires_at == was.commands.row(frame.command_id)?.sequence?.expires_at
-        and was.queue.row(frame.command_id) is none
-    }
+  prove every j in 0..waiting.size {
+    every i in 0..j { waiting[i].command_id != waiting[j].command_id }
   }
 
-  prove every j in 0..frames.size {
-    every i in 0..j { 0 < frames[j].serial - frames[i].serial < @window.size }
-  }
-
-  batch = @record(frames, first_new, clocks.desk)
-  prove every id: Text {
-    if was.queue.row(id) is none { @commands.row(id) == was.commands.row(id) }
-  }
-
-  proof counters_keep_order(frames, batch, @window.size)
-  batch
-}
-
-proof fn counters_keep_order(frames: [Frame], batch: [Send], size: WindowSize) {
-  require batch.size == frames.size
-  require every i, send in batch { send.counter == frames[i].serial % 65_536 }
-  require every j in 0..frames.size {
-    every i in 0..j { 0 < frames[j].serial - frames[i].serial < size }
-  }
-
-  claim every j in 0..batch.size {
-    every i in 0..j {
-      0 < (Int(batch[j].counter) - batch[i].counter).floor_mod(65_536) < size
-    }
-  }
+  @record(frames, first_new, clocks.desk)
 }
 
 // Records each frame in the latest batch. Those from the serial `first_new` on are first sends.
@@ -366,49 +214,6 @@ fn State.record(edit self, frames: [Frame], first_new: Serial, now: Moment) -> L
   }
 
   batch
-}
-
-// Whether `batch` has a record of each frame, and just those have been saved since `was`.
-spec fn State.has_recorded(
-  self,
-  frames: [Frame],
-  batch: [Send],
-  first_new: Int,
-  was: State,
-  now: Moment,
-) -> Bool {
-  batch.size == frames.size
-    and every i, send in batch {
-      key = (@last_batch, frames[i].serial)
-      send.counter == frames[i].serial % 65_536
-        and send.command_id == frames[i].command_id
-        and send.is_resend == (frames[i].serial < first_new)
-        and send.sent_at == now
-        and was.commands.row(send.command_id)?.operator == send.operator
-        and was.sends.row(key) is none
-        and @sends.row(key) == some(send)
-    }
-    and every key: (Int, Serial) {
-      @sends.row(key) == was.sends.row(key)
-        or (was.sends.row(key) is none
-          and key.0 == @last_batch
-          and any frame in frames { frame.serial == key.1 })
-    }
-}
-
-// Whether the new frames' commands have become `sent` since `was`, and no other has changed.
-spec fn State.has_marked_sent(self, frames: [Frame], first_new: Int, was: State) -> Bool {
-  every frame in frames {
-    frame.serial < first_new or @status_of(frame.command_id) == :sent(frame.counter())
-  }
-    and every id: Text {
-      @commands.row(id)?.operator == was.commands.row(id)?.operator
-        and @commands.row(id)?.sequence == was.commands.row(id)?.sequence
-    }
-    and every id: Text {
-      (@commands.row(id) == was.commands.row(id) and @queue.row(id) == was.queue.row(id))
-        or any frame in frames { frame.serial >= first_new and frame.command_id == id }
-    }
 }
 
 // Whether the commands that had been sent with one of `counters` have been acknowledged since

@@ -96,6 +96,11 @@ fn Frame.is_overdue(self, now: Moment, resend_after: Duration) -> Bool {
   now - @sent_at >= resend_after or now < @sent_at
 }
 
+// Whether a pending frame is overdue.
+pub spec fn Window.is_late(self, now: Moment) -> Bool {
+  any frame in @pending { not (0s <= now - frame.sent_at < @resend_after) }
+}
+
 // Whether a pending frame is too late to resend.
 pub spec fn Window.is_stale(self, now: Moment) -> Bool {
   any frame in @pending { frame.expires_at is some(end) and end <= now }
@@ -124,7 +129,7 @@ pub fn Window.offer(
   spec was = old self
   spec kept = was.pending.size
   spec oldest = if kept == 0 { was.next_serial } else { was.pending[0].serial }
-  spec is_late = any frame in was.pending { not (0s <= now - frame.sent_at < was.resend_after) }
+  spec is_late = was.is_late(now)
 
   // The pending frames stay, and the waiting commands fill the window in order, with no gap.
   claim @size == was.size and @resend_after == was.resend_after
