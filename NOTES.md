@@ -34,7 +34,6 @@ None.
 ### The link
 - The window's size is from 1 to 256, and can't shrink past an unacknowledged frame. The time before
   a resend is from a second to a day.
-- The window begins at the oldest unacknowledged frame, so acknowledging a later one frees no room.
 - `first_counter` can be set only while the batch number is 0, so not once a frame has been sent or
   a reset has ended a halt.
 - A frame counts as sent once a fetch has been given it, even if that reply is lost.

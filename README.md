@@ -1,52 +1,76 @@
 # Command Uplink Desk
 
-An HTTP service where a satellite team's approved operators queue commands for the next pass. The
-antenna's control machine fetches them as frames with 16-bit counters, and posts the spacecraft's
-acknowledgements. Frames that go unacknowledged are offered again, in order, within a sliding
-window. A sequence keeps several commands together, and can be timed for one pass. An urgent command
-goes ahead of the queue. NOTES.md has the finer rules.
+The desk is an HTTP service for a satellite team that shares one ground antenna. Approved operators
+queue commands for the next pass. During the pass, the antenna's control machine fetches them,
+transmits them, and posts the spacecraft's acknowledgements. The desk offers whatever goes
+unacknowledged again, in the same order, and records every send with who queued it.
 
-## Running it
+The rules about what goes out, and in what order, are mostly proved. Signing in, mail and the log
+are only tested. The last section says exactly which is which.
 
-    stet build
-    ADMIN_EMAIL=admin@example.edu ADMIN_PASSWORD='a long password' \
-      MAIL_FROM=desk@example.edu SMTP=log tmp/main
+## How commands go out
 
-| Setting | Meaning |
-|-|-|
-| `ADMIN_EMAIL`, `ADMIN_PASSWORD` | Adds an admin, the first time that this address is given. After that it sets their password (see Changing an admin's password) |
-| `REMOVE_ADMIN` | Removes the admin who has this address, at startup (see Removing an admin) |
-| `MAIL_FROM` | The address that codes are mailed from |
-| `SMTP`, `SMTP_LOGIN` | The mail relay's `host:port`, and `user:password@host` if it needs a login. It has to offer TLS. `SMTP=log` prints mail instead, for trying it out |
-| `HOST`, `PORT`, `DATA` | Where it listens and keeps its data: 127.0.0.1, 8080 and data/ by default |
+- A **frame** is a command that has been given a **counter**, which happens when it's first sent.
+  Counters run from 0 to 65535, and then wrap round.
+- A **batch** is the frames that one fetch returns. Batches are numbered, so that the desk can tell
+  when a reply was lost.
+- The **window** is the run of counters that may be in use at once, which is 8 at first. It begins
+  at the oldest unacknowledged frame, so acknowledging a later one frees no room. Commands wait in
+  the queue until the window has room, and each operator may have 1,000 waiting.
+- A frame is **overdue** once it has gone unacknowledged for too long, which is 30 seconds at first.
+  The next fetch then resends all the unacknowledged frames, ahead of any new ones.
+- The **link** is the window together with its settings and its next counter.
 
-Give it 512 MB of memory, which is enough for the largest requests. Commands and sends are kept on
-disk for good, so watch the disk: once it's full, fetches are refused until there's room. Back up
-before upgrading (see Making a backup), since an earlier release may not open the data afterward.
-The first start on data from before there were sequences takes longer, as it indexes every command.
+## Sending a first command
 
-The admin logs in, approves an operator and creates the antenna's key. `$ADMIN` and `$ANN` stand for
-the `token` in a reply, `$KEY` for the `key`, and `$CODE` for the mailed code.
+Run this in a shell, from the project's top. It needs `curl`. It starts a trial desk, which keeps
+its data in a temporary folder, and writes its mail to desk.log instead of sending it.
 
-    api() { curl -s "127.0.0.1:8080$2" -H 'Content-Type: application/json' ${1:+-H "Authorization: Bearer $1"} ${3:+-d "$3"}; }
-    api "" /login '{"email":"admin@example.edu","password":"a long password"}'
-    api $ADMIN /operators '{"email":"ann@example.edu"}'
-    api $ADMIN /keys '{"label":"mast","password":"a long password"}'
+```sh
+stet build
+ADMIN_EMAIL=admin@example.edu ADMIN_PASSWORD='a long password' MAIL_FROM=desk@example.edu \
+  SMTP=log DATA=$(mktemp -d) tmp/main 2> desk.log &
+DESK=$!
 
-The operator enrols and queues a command, and the antenna sends it:
+# api TOKEN PATH [BODY] calls the desk, and field NAME picks a text out of its reply.
+api() {
+  curl -s -w '\n' "127.0.0.1:${PORT:-8080}$2" -H 'Content-Type: application/json' \
+    ${1:+"-HAuthorization: Bearer $1"} ${3:+"-d$3"}
+}
+field() { sed "s/.*\"$1\":\"\([^\"]*\)\".*/\1/"; }
+until api "" /healthz > /dev/null; do sleep 1; done
 
-    api "" /enrol/code '{"email":"ann@example.edu"}'
-    api "" /enrol '{"email":"ann@example.edu","code":"'$CODE'","password":"another long one"}'
-    api $ANN /commands '{"name":"SET_MODE","arguments":["safe"]}'
-    api $KEY /antenna/fetch '{"last_batch":0}'
-    api $KEY /antenna/acknowledge '{"counters":[0]}'
-    api $ANN /commands
+# The admin logs in, approves an operator and creates the antenna's key.
+ADMIN=$(api "" /login '{"email":"admin@example.edu","password":"a long password"}' | field token)
+api "$ADMIN" /operators '{"email":"ann@example.edu"}'
+KEY=$(api "$ADMIN" /keys '{"label":"mast","password":"a long password"}' | field key)
+
+# The operator enrols with the mailed code, and queues a command.
+api "" /enrol/code '{"email":"ann@example.edu"}'
+until CODE=$(grep ' mail: ' desk.log | grep -oE '[a-z0-9]{4}(-[a-z0-9]{4}){2}$'); do sleep 1; done
+ENROLMENT='{"email":"ann@example.edu","code":"'$CODE'","password":"another long one"}'
+ANN=$(api "" /enrol "$ENROLMENT" | field token)
+api "$ANN" /commands '{"name":"SET_MODE","arguments":["safe"]}'
+
+# The control machine fetches its frame, and posts the spacecraft's acknowledgement.
+api "$KEY" /antenna/fetch '{"last_batch":0}'
+api "$KEY" /antenna/acknowledge '{"counters":[0]}'
+api "$ANN" /commands | field state
+```
+
+The last line prints `acknowledged`. The later examples on this page work in the same shell. When
+you've finished, stop the desk with `kill $DESK`.
+
+**In a real pass, the control machine** fetches, transmits all of that reply's frames in order, and
+then fetches again with the reply's `batch` as `last_batch`. It sends 0 if it doesn't know. If a
+reply is lost, it repeats the same request, and the desk offers every unacknowledged frame again, so
+that no new frame overtakes one that was never transmitted.
 
 ## Routes
 
 | Who | Route | What it does |
 |-|-|-|
-| Anyone | `POST /enrol/code`, `POST /enrol`, `POST /login` | As above |
+| Anyone | `POST /enrol/code`, `POST /enrol`, `POST /login` | Mails a code, enrols with it, and logs in, as in the example |
 | | `GET /healthz` | Says that the server is up |
 | Operator or admin | `POST /commands` | Queues a command, which may have `is_urgent`. Send an `idempotency-key` header to make a retry safe for 24 hours |
 | | `GET /commands`, `GET /commands/:id` | Shows commands, newest first, as `queued`, `sent`, `acknowledged`, `canceled`, `expired` or `abandoned`. `?state=` lists just one of those |
@@ -62,8 +86,11 @@ The operator enrols and queues a command, and the antenna sends it:
 | Antenna's key | `POST /antenna/fetch` | Returns a `batch` number and the `frames` to transmit, in order |
 | | `POST /antenna/acknowledge` | Takes `counters`, and says which were `applied` and which `ignored` |
 
-The lists of commands and sends take `?limit=` (up to 200) and `?from=`, which is the last page's
-`next`.
+The lists of commands and sends take `?limit=`, which is from 1 to 200 and is 50 by default, and
+`?from=`, which is the last page's `next`.
+
+**A request may have 256 KiB,** so a sequence of large commands can get 413, and then none of it is
+queued. For example, seven commands that each have 32 arguments of 1,024 letters fit, but not eight.
 
 **An `idempotency-key` lasts 24 hours** from the request that was carried out, and repeats don't
 extend that. Until then, a repeat gets the first reply and does nothing. Afterward it's a new
@@ -71,15 +98,11 @@ request: a command or a sequence is queued again with new ids, and a reset is do
 abandons whatever has been sent since and is unacknowledged. So before a later retry, check
 `GET /commands` or `GET /link`.
 
-**The control machine** fetches, transmits all of that reply's frames in order, and then fetches
-again with the reply's `batch` as `last_batch`. It sends 0 if it doesn't know. If a reply is lost,
-it repeats the same request, and the desk offers every unacknowledged frame again, so that no new
-frame overtakes one that was never transmitted. Each send and resend is also logged to standard
-error.
-
 ## Urgent commands
 
-    api $ANN /commands '{"name":"SAFE_MODE","is_urgent":true}'
+An urgent command goes ahead of the queue.
+
+    api "$ANN" /commands '{"name":"SAFE_MODE","is_urgent":true}'
 
 Anyone who may queue a command may make it urgent, and every command shows its `is_urgent`. It goes
 out in the next fetch that has room in the window, ahead of the queued commands that aren't urgent,
@@ -96,7 +119,9 @@ which keep their order. Several urgent ones go in the order that they were queue
 
 ## Sequences
 
-    api $ANN /sequences '{"commands":[{"name":"SLEW","arguments":["10","20"]},{"name":"SHOOT"}],
+A sequence keeps several commands together, and can be timed for one pass.
+
+    api "$ANN" /sequences '{"commands":[{"name":"SLEW","arguments":["10","20"]},{"name":"SHOOT"}],
       "not_before":"2030-05-01T14:00:00Z","expires_at":"2030-05-01T16:12:00+02:00"}'
 
 Both times are optional, and need `Z` or an offset. Every command shows its `sequence_id`,
@@ -129,7 +154,7 @@ admin resets the link, and the other routes work as usual.
 
 A reset is also the way out of a frame that's never acknowledged, or a reboot of the spacecraft:
 
-    api $ADMIN /link/reset '{"next_counter":0}'
+    api "$ADMIN" /link/reset '{"next_counter":0}'
 
 Every `sent` command becomes `abandoned`, and is never sent again. If a sequence has begun, its
 queued commands are canceled. The other queued ones take counters from `next_counter`. The desk's
@@ -142,6 +167,56 @@ There are two limits:
   desk then carries on from the backup, and may repeat a command that was acknowledged since.
 - **A late acknowledgement from before a reset applies to a new frame that has the same counter,**
   since the two can't be told apart.
+
+## Running a real desk
+
+Start tmp/main as the example does, but with a mail relay, and a folder for its data that will last.
+
+| Setting | Meaning |
+|-|-|
+| `ADMIN_EMAIL`, `ADMIN_PASSWORD` | These add an admin, the first time that this address is given. After that they set the password (see Changing an admin's password). |
+| `REMOVE_ADMIN` | The admin who has this address is removed at startup (see Removing an admin). |
+| `MAIL_FROM` | Codes are mailed from this address. |
+| `SMTP`, `SMTP_LOGIN` | These give the mail relay's `host:port`, and `user:password@host` if it needs a login. It has to offer TLS. `SMTP=log` writes mail to the log instead. |
+| `HOST`, `PORT`, `DATA` | These say where it listens and keeps its data. The defaults are 127.0.0.1, 8080 and data/. |
+
+Give it 512 MB of memory, which is enough for the largest requests. Commands and sends are kept on
+disk for good, so watch the disk: once it's full, fetches are refused until there's room.
+
+## The log
+
+The log goes to standard error. Keep it in a file outside data/, since a restore needs it. These are
+all the lines that the steps for a restore use. Each begins with the time, unless it's written while
+the desk is starting.
+
+    command queued command=ID operator="ann@example.edu" name=SLEW arguments=["10", "20"] is_urgent=true
+    command canceled command=ID by="ann@example.edu"
+    command expired command=ID operator="ann@example.edu"
+    info: frame sent operator="ann@example.edu" command="ID" counter=0 batch=1
+    operator withdrawn operator="ann@example.edu" admin="admin@example.edu"
+    info: admin removed admin="admin@example.edu"
+    info: admin password set, and sessions ended admin="admin@example.edu"
+    audit: attempt NUMBER DELETE /keys/:id caller ACCOUNT on KEY_ID
+
+It also has these lines about the link:
+
+    info: frame resent operator="ann@example.edu" command="ID" counter=0 batch=2
+    link halted last_batch=9 desk_batch=2
+    link reset admin="admin@example.edu" old_next_counter=1 next_counter=0
+    command abandoned command=ID
+
+- A command of a sequence also has `sequence=ID`, and any `not_before` and `expires_at`.
+- **Only the first 1,000 bytes of a command's arguments are logged,** counting them all together. If
+  there were more, the line has `arguments_cut=true`, and its operator has to supply the rest.
+  Quotes, backslashes and control characters are escaped, as in `\x0a` for a newline.
+- Each canceled command gets one line. `by` is whoever canceled it, withdrew its operator or reset
+  the link, or else `admin_removal`.
+- The `audit` line only shows an attempt to revoke a key. If that was refused, `audit: not done`
+  follows with the same number.
+- The other lines are written once their change has been saved. A request that saves nothing logs
+  none of them, and nor does a repeat that gets its first reply again.
+- **A line can be lost,** if the desk crashes or its disk fails just as it saves, or if the log's
+  disk is full or whatever reads it stalls.
 
 ## Making a backup
 
@@ -171,24 +246,8 @@ Don't count on the halt. Follow these steps, with the log from the time of the b
 6. Let the control machine fetch. If its `last_batch` is ahead, that halts the link, so reset it
    once more, to the same counter.
 
-## The log
-
-The log goes to standard error. Keep it in a file outside data/, since a restore needs it. Each of
-these lines follows the time, and is written once its change has been saved:
-
-    command queued command=ID operator="ann@example.edu" name=SLEW arguments=["10", "20"] is_urgent=true
-    command canceled command=ID by="ann@example.edu"
-    operator withdrawn operator="ann@example.edu" admin="admin@example.edu"
-
-- A command of a sequence also has `sequence=ID`, and any `not_before` and `expires_at`.
-- **Only the first 1,000 bytes of a command's arguments are logged,** counting them all together. If
-  there were more, the line has `arguments_cut=true`, and its operator has to supply the rest.
-  Quotes, backslashes and control characters are escaped, as in `\x0a` for a newline.
-- Each canceled command gets one line. `by` is whoever canceled it, withdrew its operator or reset
-  the link, or else `admin_removal`.
-- A refused request logs none of these, and nor does a repeat that gets its first reply again.
-- **A line can be lost,** if the desk crashes or its disk fails just as it saves, or if the log's
-  disk is full or whatever reads it stalls.
+**A start doesn't check the stored commands,** so a damaged backup may start as usual. A request
+that reads the damaged part then gets 500 `damaged`.
 
 ## Changing an admin's password
 
@@ -197,8 +256,8 @@ and `ADMIN_PASSWORD` set to the new password. The old one stops working and thei
 the log has `admin password set, and sessions ended`. **Commands, approvals and the antenna's keys
 stay, so after a leak check all three.**
 
-- The same password, or an empty or missing one, changes nothing. But for an admin whom an earlier
-  release added, the first password that's given counts as new, even if it's the same.
+- The same password, or an empty or missing one, changes nothing. The one exception is
+  described under Upgrading.
 - A password that a new admin couldn't have, such as a common one or one of under 8 characters,
   stops the start, and the old one stays.
 - If the address isn't an admin's and can't be added as one, the desk logs a warning and changes no
@@ -214,6 +273,16 @@ to them.
 
 The desk won't start if that's its only admin, so give a new `ADMIN_EMAIL` and `ADMIN_PASSWORD` in
 the same start. If the address isn't an admin's, it logs a warning and removes nobody.
+
+## Upgrading
+
+Stop the desk, make a backup, and start the new release on the same data.
+
+- An earlier release may not open the data afterward, so going back takes that backup.
+- The first start on data from before there were sequences takes longer, as it indexes every
+  command.
+- An admin who was added by a release that couldn't change passwords loses their sessions at the
+  first start that gives their `ADMIN_PASSWORD`, even if it's the same password.
 
 ## What's proved, and what isn't
 
@@ -262,7 +331,7 @@ halt, and raises the batch number to the highest that the halt recorded.
 - Nothing is recorded as sent while the link is halted.
 - Nothing is sent or resent at or after its `expires_at`. Nothing is sent before its `not_before`,
   unless a command of its sequence already has been.
-- Only a reset ends a halt, abandons a command, or breaks the sequence of counters once a frame has
+- Only a reset ends a halt, abandons a command, or skips a counter once a frame has
   been sent. Only an admin resets the link.
 - Only an admin changes who is approved.
 
@@ -313,5 +382,6 @@ halt, and raises the batch number to the highest that the halt recorded.
   log.
 
 The tests include a plain model of the spec, generated requests before and during a pass, generated
-passes around a restore, and simulated crashes and races. They also run the built server at its
-largest sizes, on old releases' data, on a backup, and with a history that's larger than its memory.
+passes around a restore, and simulated crashes and races. They also run the built server
+through this page's first example, at its largest sizes, on old releases' data, on a backup, and
+with a history that's larger than its memory.
