@@ -9,7 +9,7 @@ import server/verbs { Verbs }
 import ./clocks { Clocks }
 import ./command { Arguments, Command, Send, bulk_cpu }
 import ./expiry
-import ./state { State, database }
+import ./state { State, database, skips_no_serial }
 import ./window { Serial }
 
 // These take only a key from antenna_keys.stet, and no other route takes one.
@@ -115,6 +115,10 @@ fn next_batch(edit state: State, wanted: Fetch, clocks: Clocks) -> Answer {
           == (command.name, command.arguments, command.operator)
     }
   }
+
+  // The proofs of `State.rules` need the rest of these claims, or they'd have to read the code.
+  claim state.has_only_sent(was, clocks) and skips_no_serial(was.window, state.window)
+  claim if state.is_halted() { identical(state.sends, was.sends) }
 
   // Each new record is of a command that's now sent, and isn't past its `expires_at`.
   claim if was.is_in_step() {

@@ -158,7 +158,7 @@ fn check_link(before: State, after: State, edit tx: Tx) {
 }
 
 // Whether each serial that has been given out since `earlier` belongs to a pending frame.
-fn skips_no_serial(earlier: Window, later: Window) -> Bool {
+pub fn skips_no_serial(earlier: Window, later: Window) -> Bool {
   added = later.next_serial - earlier.next_serial
   added <= later.pending.size and every i in 0..added {
     later.pending[later.pending.size - added + i].serial == earlier.next_serial + i

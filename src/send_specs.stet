@@ -1,4 +1,4 @@
-// The terms that the claims of `State.send_frames` and `State.record` use. None of this runs.
+// The terms for the claims about sending, such as those of `State.send_frames`. None of this runs.
 part of state
 
 // Whether `batch` has a record of each frame, and just those have been saved since `was`.
@@ -34,14 +34,22 @@ spec fn State.has_marked_sent(self, frames: [Frame], first_new: Int, was: State)
   every frame in frames {
     frame.serial < first_new or @status_of(frame.command_id) == :sent(frame.counter())
   }
-    and every id: Text {
-      @commands.row(id)?.operator == was.commands.row(id)?.operator
-        and @commands.row(id)?.sequence == was.commands.row(id)?.sequence
-    }
+    and @has_intact_commands(was)
     and every id: Text {
       (@commands.row(id) == was.commands.row(id) and @queue.row(id) == was.queue.row(id))
         or any frame in frames { frame.serial >= first_new and frame.command_id == id }
     }
+}
+
+// Whether it has the same commands as `was`, which differ at most in their states.
+spec fn State.has_intact_commands(self, was: State) -> Bool {
+  every id: Text {
+    if was.commands.row(id) is some(earlier) {
+      @commands.row(id) is some(later) and later == Command { ..earlier, status: later.status }
+    } else {
+      @commands.row(id) is none
+    }
+  }
 }
 
 // Whether the window has the settings that it had in `was`, and begins with the same frames.
@@ -113,6 +121,19 @@ spec fn is_in_counter_order(batch: [Send], size: WindowSize) -> Bool {
   }
 }
 
+// A batch that's the window's frames from `first` on is in order, since they're all inside it.
+proof fn counters_keep_order(window: Window, first: Size, batch: [Send]) {
+  require first + batch.size == window.pending.size
+  require every i, send in batch { send.counter == window.pending[first + i].serial % 65_536 }
+  claim is_in_counter_order(batch, window.size)
+
+  prove every j in 0..batch.size {
+    every i in 0..j {
+      0 < window.pending[first + j].serial - window.pending[first + i].serial < window.size
+    }
+  }
+}
+
 // Whether all of the batch's commands are still short of their `expires_at`.
 spec fn State.is_in_time_for(self, batch: [Send], now: Moment) -> Bool {
   every send in batch {
@@ -136,4 +157,18 @@ spec fn State.has_every_sent_in(self, batch: [Send]) -> Bool {
       any send in batch { send.command_id == id }
     }
   }
+}
+
+// Whether all that has happened to the commands and the window since `was` is that frames have gone
+// out, each with a record.
+pub spec fn State.has_only_sent(self, was: State, clocks: Clocks) -> Bool {
+  @has_intact_commands(was)
+    and @has_recorded_sends_since(was)
+    and @last_batch >= was.last_batch
+    and @window.next_serial >= was.window.next_serial
+    and every id: Text {
+      @status_of(id) == was.status_of(id)
+        or (was.is_ready(id, clocks) and @status_of(id) is some(:sent(_)))
+    }
+    and if was.is_in_step() { @is_in_step() and (@begun == was.begun or @has_just_begun()) }
 }

@@ -113,6 +113,8 @@ pub fn State.is_approved(self, email: Str) -> Bool {
 pub fn State.is_halted(self) -> Bool { @forgotten_batch is not none }
 
 pub fn State.command_of(self, id: Str) -> Command {
+  claim @commands.row(id) == result
+
   @commands.get(id) else panic("a command is never removed")
 }
 

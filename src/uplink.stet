@@ -154,7 +154,8 @@ pub fn State.send_frames(edit self, batch_seen: Int, clocks: Clocks) -> List<Sen
   }
 
   // These rule out the harm that a fetch could do.
-  claim is_in_counter_order(result, @window.size)
+  claim @has_intact_commands(was) and @has_recorded_sends_since(was)
+  claim is_in_counter_order(result, @window.size) by { counters_keep_order(@window, first, result) }
   claim @has_overtaken_no_urgent(was)
   claim if was.is_in_step() { @is_in_time_for(result, clocks.desk) }
   claim if was.is_in_step() { was.may_send(result) }
