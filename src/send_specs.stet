@@ -126,12 +126,6 @@ proof fn counters_keep_order(window: Window, first: Size, batch: [Send]) {
   require first + batch.size == window.pending.size
   require every i, send in batch { send.counter == window.pending[first + i].serial % 65_536 }
   claim is_in_counter_order(batch, window.size)
-
-  prove every j in 0..batch.size {
-    every i in 0..j {
-      0 < window.pending[first + j].serial - window.pending[first + i].serial < window.size
-    }
-  }
 }
 
 // Whether all of the batch's commands are still short of their `expires_at`.

@@ -202,7 +202,6 @@ fn State.record(edit self, frames: [Frame], first_new: Serial, now: Moment) -> L
   for done, frame in frames {
     invariant @has_recorded(frames[..done], batch, first_new, was, now)
     invariant @has_marked_sent(frames[..done], first_new, was)
-    invariant if was.has_true_queue() { @has_true_queue() }
 
     (command_id, counter) = (frame.command_id, frame.counter())
     is_resend = frame.serial < first_new
